@@ -1,0 +1,7 @@
+// Days, which begin at midnight UTC.
+import time
+
+// A count of days from 1970-01-01.
+pub type Day = time.DayNumber
+
+pub fn day_of(moment: Moment) -> Day { time.date(moment).day_number() }

@@ -1,0 +1,16 @@
+// Helpers for the tests that run the real server on a simulated network, disk and clock. Each scene
+// begins on 2027-03-01.
+import json
+import server/scenarios { Reply, TestClient, as_user }
+
+const keeper_token = "a-long-token-for-the-tests"
+
+pub const server_settings: List<Text> = ["KEEPER_TOKENS=keeper:{keeper_token}"]
+
+pub fn keeper() -> TestClient {
+  as_user("keeper").with_header("authorization", "Bearer {keeper_token}")
+}
+
+pub fn add_pages(urls: [Text]) -> Reply {
+  keeper().post("/pages", json.object().put("urls", copy urls).finish())
+}

@@ -1,0 +1,18 @@
+// These tests break each rule in `State.rules` on purpose. The routes never do, so nothing else
+// would notice if a rule were weakened or removed.
+const home = Address { site: "ann.example", url: "https://ann.example/" }
+
+// Returns whether the rules let someone with this role make the edit.
+fn is_allowed(role: Int, make_edit: fn(edit State)) -> Bool {
+  var before = State {}
+  before.pages.insert(home, Page(0))
+  var after = copy before, tx = saved_state.fake_tx("ann", Moment.epoch(), role)
+  make_edit(edit after)
+  saved_state.run_rules(before, after, edit tx)
+  tx.broken_rule is none
+}
+
+test "only the keeper changes pages" {
+  expect is_allowed(keeper_role, state => state.pages.remove(home))
+  expect not is_allowed(0, state => state.pages.remove(home))
+}
