@@ -5,3 +5,7 @@ import time
 pub type Day = time.DayNumber
 
 pub fn day_of(moment: Moment) -> Day { time.date(moment).day_number() }
+
+pub fn date_of(day: Int) -> time.Date {
+  time.Date.from_day_number(Day.of(day) else panic("no visit is planned after the year 9999"))
+}

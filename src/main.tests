@@ -1,5 +1,5 @@
 import server/scenarios { anonymous, kill, start }
-import ./scenes { add_pages, server_settings }
+import ./scenes { add_pages, get_page, keeper, pass_days, report, server_settings }
 
 fn with_server(scene: fn()) { scenarios.run(main, settings: server_settings, scene) }
 
@@ -27,5 +27,46 @@ test "a batch has at most 1,000 pages" with scenarios {
     urls = List.filled_by(1_001, i => "https://ann.example/{i}")
     expect add_pages(urls).status() == 400
     expect add_pages(urls[..1_000]).int_at("added") == 1_000
+  })
+}
+
+const home = "https://ann.example/"
+
+test "reports set a page's interval and its next visit" with scenarios {
+  with_server(() => {
+    _ = add_pages([home])
+    expect get_page(home).text_at("due") == "2027-03-01"
+    expect report("unchanged", [home]).int_at("recorded") == 1
+    expect get_page(home).text_at("due") == "2027-03-08"
+
+    pass_days(7)
+    _ = report("unchanged", [home])
+    expect get_page(home).int_at("interval_days") == 11
+
+    pass_days(11)
+    _ = report("changed", [home])
+    _ = add_pages([home])  // Adding it again loses nothing.
+    expect get_page(home).int_at("interval_days") == 5
+    expect get_page(home).text_at("due") == "2027-03-24"
+  })
+}
+
+test "a report on a bad or unknown address is refused, and the rest are kept" with scenarios {
+  with_server(() => {
+    _ = add_pages([home])
+    reply = report("changed", ["nonsense", "https://bo.example/", home])
+    expect reply.int_at("recorded") == 1 and get_page(home).int_at("interval_days") == 3
+    expect reply.text_at("refused.0.reason") == "bad_url"
+    expect reply.text_at("refused.1.reason") == "unknown_page"
+    expect report("exploded", [home]).status() == 400
+  })
+}
+
+test "a page can be removed" with scenarios {
+  with_server(() => {
+    _ = add_pages([home])
+    expect keeper().delete("/page?url={home}").status() == 204
+    expect keeper().delete("/page?url={home}").status() == 404
+    expect get_page(home).status() == 404 and get_page("nonsense").status() == 400
   })
 }

@@ -1,14 +1,21 @@
-// The routes by which the keeper says which pages to look after.
+// The routes by which the keeper says which pages to look after, and her crawler reports on them.
+import error
 import json { Json }
+import time
 import server/http { Request, Response, Staff }
 import server/verbs { Verbs }
-import ./address
-import ./calendar
-import ./page { Page }
+import ./address { Address }
+import ./calendar { date_of, day_of }
+import ./catalog { Refusal, Report }
 import ./state { database }
 
 pub fn add_routes(edit router: http.Router<Text>) {
-  router.with(batch_options, group => group.write("POST /pages", add_pages))
+  router.read("GET /page", show_page)
+  router.write("DELETE /page", remove_page)
+  router.with(batch_options, group => {
+    group.write("POST /pages", add_pages)
+    group.write("POST /reports", record_reports)
+  })
 }
 
 const max_batch = 1_000
@@ -16,30 +23,76 @@ const max_batch = 1_000
 // This has room for a full batch of the longest addresses.
 const batch_options = http.Options { max_body: 5_000_000 }
 
-data NewPages is Json { urls: List<Text> } where urls.size <= max_batch, "has too many urls"
-
-// One bad item doesn't spoil its batch, and is listed with one of these.
-type Refusal = bad_url
+// One bad item doesn't spoil its batch, and is listed in the reply.
 data Refused { url: Text, reason: Refusal }
+
+data NewPages is Json { urls: List<Text> } where urls.size <= max_batch, "has too many urls"
 data Added is Json { added: Int = 0, known: Int = 0, refused: List<Refused> = [] }
 
 fn add_pages(caller: Staff<Text>, request: Request, new: NewPages) -> Response {
   database.write(request, caller, (state, tx) => {
     var reply = Added {}
     for url in new.urls {
-      at = address.parse(url) else {
-        reply.refused.push(Refused { url, reason: :bad_url })
+      is_new = catalog.add(edit state, url, day_of(tx.now)) catch reason {
+        reply.refused.push(Refused { url, reason })
         continue
       }
 
-      if state.pages.has(at) {
-        reply.known += 1
-      } else {
-        state.pages.insert(at, Page(calendar.day_of(tx.now)))
-        reply.added += 1
-      }
+      if is_new { reply.added += 1 } else { reply.known += 1 }
     }
 
     http.json_of(200, reply)
+  })
+}
+
+data Reports is Json { reports: List<Report> }
+  where reports.size <= max_batch, "has too many reports"
+
+data Recorded is Json { recorded: Int, refused: List<Refused> }
+
+// A report has no date of its own, so a crawler can't make one bad day look like five.
+fn record_reports(caller: Staff<Text>, request: Request, batch: Reports) -> Response {
+  database.write(request, caller, (state, tx) => {
+    var refused = List<Refused>()
+    for report in batch.reports {
+      catalog.record(edit state, report, day_of(tx.now)) catch reason {
+        refused.push(Refused { url: report.url(), reason })
+      }
+    }
+
+    http.json_of(200, Recorded { recorded: batch.reports.size - refused.size, refused })
+  })
+}
+
+data Wanted is http.Query { url: Text }
+
+fn Wanted.address(self) -> Address {
+  address.parse(@url) else fail error.bad_request("That isn't a web address.", code: "bad_url")
+}
+
+data PageView { url: Text, site: Text, interval_days: Int, due: time.Date, last_answer: time.Date? }
+
+PageView is Json { writes_null = true }
+
+fn show_page(_: Staff<Text>, request: Request, wanted: Wanted) -> PageView {
+  at = wanted.address()
+  database.read(request, state => {
+    page = error.found(state.pages.get(at))
+    PageView {
+      url: at.url,
+      site: at.site,
+      interval_days: page.interval,
+      due: date_of(page.due),
+      last_answer: page.last_answer.map(day => date_of(day)),
+    }
+  })
+}
+
+fn remove_page(caller: Staff<Text>, request: Request, wanted: Wanted) -> Response {
+  at = wanted.address()
+  database.write(request, caller, (state, _) => {
+    _ = error.found(state.pages.get(at))
+    state.pages.remove(at)
+    http.empty(204)
   })
 }

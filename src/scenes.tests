@@ -14,3 +14,14 @@ pub fn keeper() -> TestClient {
 pub fn add_pages(urls: [Text]) -> Reply {
   keeper().post("/pages", json.object().put("urls", copy urls).finish())
 }
+
+data SentReport is json.Json { url: Text, outcome: Text }
+
+pub fn report(outcome: Str, urls: [Text]) -> Reply {
+  reports = urls.map(url => SentReport { url, outcome })
+  keeper().post("/reports", json.object().put("reports", reports).finish())
+}
+
+pub fn get_page(url: Str) -> Reply { keeper().get("/page?url={url.percent_encode()}") }
+
+pub fn pass_days(count: Int) { scenarios.move_clock(24h * count) }

@@ -1,0 +1,31 @@
+// Visits a new page on each day that it's due, and returns the intervals that it's given.
+fn intervals(changes: [Bool]) -> List<Int> {
+  var page = Page(0), seen = List<Int>()
+  for has_changed in changes {
+    if has_changed { page.record_changed(page.due) } else { page.record_unchanged(page.due) }
+    seen.push(page.interval)
+  }
+
+  seen
+}
+
+expect intervals([false; 10]) == [7, 11, 17, 26, 39, 59, 89, 134, 180, 180]
+expect intervals([true, true, true, false, false, false, true]) == [3, 1, 1, 2, 3, 5, 2]
+
+test "a report that's repeated on the same day changes nothing" {
+  has_changed = each(true, false)
+  var page = Page(0)
+  page.record_unchanged(0)
+  if has_changed { page.record_changed(7) } else { page.record_unchanged(7) }
+
+  once = copy page
+  if has_changed { page.record_changed(7) } else { page.record_unchanged(7) }
+  expect page == once
+}
+
+test "an early visit that finds no change puts off the next, and keeps the interval" {
+  var page = Page(0)
+  page.record_unchanged(0)
+  page.record_unchanged(6)
+  expect page.interval == 7 and page.due == 13
+}
