@@ -9,10 +9,12 @@ import server/config
 import server/http
 import server/saved_state
 import ./page_routes
+import ./site_routes
 import ./state { database, keeper_role }
 
 fn add_routes(edit router: http.Router<Text>) {
   page_routes.add_routes(edit router)
+  site_routes.add_routes(edit router)
   router.health("/healthz", () => true)
 }
 

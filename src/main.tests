@@ -70,3 +70,21 @@ test "a page can be removed" with scenarios {
     expect get_page(home).status() == 404 and get_page("nonsense").status() == 400
   })
 }
+
+test "three failures with no answer are an outage, which any answer ends" with scenarios {
+  with_server(() => {
+    urls = List.filled_by(3, i => "{home}{i}")
+    _ = add_pages(urls)
+    _ = report("failed", [urls[0], urls[0], urls[1]])
+    expect keeper().get("/sites/ann.example").text_at("condition") == "awake"
+    _ = report("failed", [urls[2]])
+    expect keeper().get("/sites/Ann.Example").text_at("condition") == "asleep"
+    expect get_page(urls[0]).int_at("failed_days") == 1
+
+    pass_days(1)
+    _ = report("unchanged", [urls[1]])
+    expect keeper().get("/sites/ann.example").text_at("condition") == "awake"
+    expect keeper().get("/sites/ann.example").int_at("pages") == 3
+    expect keeper().get("/sites/bo.example").status() == 404
+  })
+}

@@ -1,9 +1,14 @@
 // What's known about one page, and when to visit it next.
 import server/store
 import ./calendar { Day }
+import ./streak { Streak }
 
 const first_interval = 7
 const max_interval = 180
+
+// The waits after each failure in a row. The last one repeats, and isn't a whole number of weeks,
+// so a site that's only up at weekends is sooner or later tried on one.
+const retry_waits = [1, 2, 4, 8, 16]
 
 // The number of days between visits while a page keeps answering.
 pub type Interval = Int where 1 <= it <= max_interval
@@ -11,6 +16,8 @@ pub type Interval = Int where 1 <= it <= max_interval
 pub type Page {
   pub readonly interval: Interval,
   pub readonly due: Int,
+  pub readonly failures: Streak? = none,  // since it last answered
+  pub readonly last_visit: Day? = none,
   pub readonly last_answer: Day? = none,
   last_change: Day? = none,
 }
@@ -42,7 +49,26 @@ pub fn Page.record_unchanged(edit self, today: Day) {
   @record_answer(today)
 }
 
+// Only a day's first report can be a failure that counts. After that the page has either answered
+// today, or already failed.
+pub fn Page.is_first_visit_on(self, today: Day) -> Bool {
+  if @last_visit is some(last) { last < today } else { true }
+}
+
+pub fn Page.failed_days(self) -> Int { @failures?.days else 0 }
+
+pub fn Page.record_failure(edit self, today: Day) {
+  claim @interval == old @interval
+
+  if not @is_first_visit_on(today) { return }
+  if edit @failures is some(streak) { streak.add(today) } else { @failures = Streak(today) }
+  @last_visit = today
+  @due = today + retry_waits[min(@failed_days(), retry_waits.size) - 1]
+}
+
 fn Page.record_answer(edit self, today: Day) {
+  @failures = none
+  @last_visit = today
   @last_answer = today
   @due = today + @interval
 }

@@ -29,3 +29,25 @@ test "an early visit that finds no change puts off the next, and keeps the inter
   page.record_unchanged(6)
   expect page.interval == 7 and page.due == 13
 }
+
+test "a failing page is retried less and less often, and an answer clears its failures" {
+  var page = Page(0), visits = List<Int>()
+  for _ in 0..8 {
+    visits.push(page.due)
+    page.record_failure(page.due)
+  }
+
+  expect visits == [0, 1, 3, 7, 15, 31, 47, 63] and page.failed_days() == 8
+  page.record_unchanged(79)
+  expect page.failed_days() == 0 and page.due == 86
+}
+
+test "a day counts as failed once, and not at all if the page answered that day" {
+  var page = Page(0)
+  for day in [5, 5, 4] { page.record_failure(day) }
+  expect page.failed_days() == 1
+
+  page.record_unchanged(5)
+  page.record_failure(5)
+  expect page.failed_days() == 0
+}

@@ -70,7 +70,14 @@ fn Wanted.address(self) -> Address {
   address.parse(@url) else fail error.bad_request("That isn't a web address.", code: "bad_url")
 }
 
-data PageView { url: Text, site: Text, interval_days: Int, due: time.Date, last_answer: time.Date? }
+data PageView {
+  url: Text,
+  site: Text,
+  interval_days: Int,
+  due: time.Date,
+  last_answer: time.Date?,
+  failed_days: Int,
+}
 
 PageView is Json { writes_null = true }
 
@@ -84,6 +91,7 @@ fn show_page(_: Staff<Text>, request: Request, wanted: Wanted) -> PageView {
       interval_days: page.interval,
       due: date_of(page.due),
       last_answer: page.last_answer.map(day => date_of(day)),
+      failed_days: page.failed_days(),
     }
   })
 }

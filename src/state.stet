@@ -3,20 +3,39 @@ import server/saved_state { Tx }
 import server/store
 import ./address { Address }
 import ./page { Page }
+import ./site { Site }
 
 // The role of the index's keeper, and of her crawler and her index.
 pub const keeper_role = 1
 
-pub type State { pub pages: store.Table<Address, Page> = store.Table() }
+pub data PageIndexes { due: store.Index<(Text, Int)> }  // by site, and then by day
+
+pub PageIndexes is store.Indexes<Address, Page> {
+  fn add_keys(edit self, at: Address, page: Page) { @due.add((at.site, page.due)) }
+}
+
+pub type State {
+  pub pages: store.Table<Address, Page, store.InMemory, PageIndexes> = store.Table(),
+  pub sites: store.Table<Text, Site> = store.Table(),
+}
+
 pub State is store.Tables
 
 pub const database = saved_state.Database<State>.new()
 
+// For a name that came from a stored page.
+pub fn State.site(self, name: Str) -> Site { @sites.get(name) else panic("every page has a site") }
+
 pub State is saved_state.Stored {
   fn rules(before: State, after: State, edit tx: Tx) {
-    State { pages } = after  // A new table won't compile until it's listed here.
+    State { pages, sites } = after  // A new table won't compile until it's listed here.
 
-    only_keeper = tx.role >= keeper_role or pages.all_changes(before.pages, (_, _, _) => false)
-    tx.guard_rule("only the keeper changes pages", only_keeper)
+    is_untouched = pages.all_changes(before.pages, (_, _, _) => false)
+      and sites.all_changes(before.sites, (_, _, _) => false)
+    tx.guard_rule("only the keeper changes pages and sites", tx.role >= keeper_role or is_untouched)
+
+    has_site = pages.all_changes(before.pages, (at, _, _) => sites.has(at.site))
+      and sites.all_changes(before.sites, (name, _, _) => sites.has(name))
+    tx.guard_rule("every page has a site", has_site)
   }
 }

@@ -5,6 +5,7 @@ const home = Address { site: "ann.example", url: "https://ann.example/" }
 // Returns whether the rules let someone with this role make the edit.
 fn is_allowed(role: Int, make_edit: fn(edit State)) -> Bool {
   var before = State {}
+  before.sites.insert(home.site, Site())
   before.pages.insert(home, Page(0))
   var after = copy before, tx = saved_state.fake_tx("ann", Moment.epoch(), role)
   make_edit(edit after)
@@ -12,7 +13,15 @@ fn is_allowed(role: Int, make_edit: fn(edit State)) -> Bool {
   tx.broken_rule is none
 }
 
-test "only the keeper changes pages" {
+test "only the keeper changes pages and sites" {
   expect is_allowed(keeper_role, state => state.pages.remove(home))
   expect not is_allowed(0, state => state.pages.remove(home))
+  expect is_allowed(keeper_role, state => state.sites.insert("bo.example", Site()))
+  expect not is_allowed(0, state => state.sites.insert("bo.example", Site()))
+}
+
+test "every page has a site" {
+  stray = Address { site: "bo.example", url: "https://bo.example/" }
+  expect not is_allowed(keeper_role, state => state.pages.insert(stray, Page(0)))
+  expect not is_allowed(keeper_role, state => state.sites.remove(home.site))
 }

@@ -1,0 +1,46 @@
+// What's known about a whole site, and whether it's having an outage.
+import server/store
+import ./calendar { Day }
+import ./streak { Streak }
+
+const failures_to_sleep = 3
+const days_to_vanish = 180
+
+pub type Condition = awake | asleep | vanished
+
+// The failures since the site last answered, on days when none of its pages did.
+pub data Silence { streak: Streak, failures: Int }
+
+pub type Site { pub readonly last_answer: Day? = none, pub readonly silence: Silence? = none }
+pub Site is store.Row
+pub Site is Equal
+
+pub fn Site.new() -> Site { Site {} }
+
+pub fn Site.condition(self) -> Condition {
+  claim (result is :vanished) == (@silence is some(silence) and silence.streak.span >= 180)
+
+  silence = @silence else return :awake
+  if silence.streak.span >= days_to_vanish { return :vanished }
+  if silence.failures >= failures_to_sleep { :asleep } else { :awake }
+}
+
+pub fn Site.record_answer(edit self, today: Day) {
+  claim @condition() is :awake and @last_answer == today
+
+  @last_answer = today
+  @silence = none
+}
+
+// Call this at most once a day for each page, so that one page's retries don't look like an outage.
+pub fn Site.record_failure(edit self, today: Day) {
+  claim @last_answer == old @last_answer
+
+  if @last_answer is some(last) and last >= today { return }
+  if edit @silence is some(silence) {
+    silence.streak.add(today)
+    silence.failures += 1
+  } else {
+    @silence = Silence { streak: Streak(today), failures: 1 }
+  }
+}
