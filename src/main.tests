@@ -88,3 +88,39 @@ test "three failures with no answer are an outage, which any answer ends" with s
     expect keeper().get("/sites/bo.example").status() == 404
   })
 }
+
+const lost = "https://ann.example/lost"
+
+test "a missing page becomes doubtful and then expires, whichever report comes first"
+    with scenarios {
+  is_failure_first = each(true, false)
+  with_server(() => {
+    _ = add_pages([home, lost])
+    for standing in ["live", "doubtful", "doubtful", "doubtful", "expired"] {
+      if is_failure_first { _ = report("failed", [lost]) }
+      _ = report("unchanged", [home])
+      if not is_failure_first { _ = report("failed", [lost]) }
+      expect get_page(lost).text_at("standing") == standing
+      pass_days(8)
+    }
+
+    _ = add_pages([lost])
+    expect get_page(lost).text_at("standing") == "expired"
+    expect get_page(lost).text_at("due") == "2027-04-10"
+    _ = report("changed", [lost])
+    expect get_page(lost).text_at("standing") == "live"
+  })
+}
+
+test "a doubtful page doesn't expire while nobody checks it" with scenarios {
+  with_server(() => {
+    _ = add_pages([home, lost])
+    for day in 0..10 {
+      _ = report("unchanged", [home])
+      if day < 4 { _ = report("failed", [lost]) }
+      pass_days(100)
+    }
+
+    expect get_page(lost).text_at("standing") == "doubtful"
+  })
+}

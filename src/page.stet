@@ -1,10 +1,12 @@
 // What's known about one page, and when to visit it next.
 import server/store
 import ./calendar { Day }
-import ./streak { Streak }
+import ./site { Site }
+import ./trouble { Trouble }
 
 const first_interval = 7
 const max_interval = 180
+const first_recheck_wait = 60
 
 // The waits after each failure in a row. The last one repeats, and isn't a whole number of weeks,
 // so a site that's only up at weekends is sooner or later tried on one.
@@ -13,23 +15,32 @@ const retry_waits = [1, 2, 4, 8, 16]
 // The number of days between visits while a page keeps answering.
 pub type Interval = Int where 1 <= it <= max_interval
 
+pub type Standing = live | doubtful | expired
+
 pub type Page {
+  pub readonly standing: Standing = :live,
+  pub readonly since: Day,  // when it got that standing
   pub readonly interval: Interval,
   pub readonly due: Int,
-  pub readonly failures: Streak? = none,  // since it last answered
+  pub readonly trouble: Trouble? = none,
   pub readonly last_visit: Day? = none,
   pub readonly last_answer: Day? = none,
   last_change: Day? = none,
 }
+  claim if @trouble is some(trouble) { @last_visit is some(last) and last >= trouble.streak.last }
+  claim if @standing is :expired {
+    @trouble is some(trouble) and trouble.streak.days >= 5 and trouble.streak.span >= 30
+  }
 
 pub Page is store.Row
 
-pub fn Page.new(today: Day) -> Page { Page { interval: first_interval, due: today } }
+pub fn Page.new(today: Day) -> Page { Page { since: today, interval: first_interval, due: today } }
 
 pub fn Page.record_changed(edit self, today: Day) {
   claim @interval <= old @interval
   claim if old @interval > 1 and old @last_change != today { @interval < old @interval }
   claim today < @due <= today + old @interval
+  claim @standing is :live and @failed_days() == 0
 
   // A report that's sent twice in a day is about the same change.
   if @last_change != today { @interval = max(@interval / 2, 1) }
@@ -40,6 +51,7 @@ pub fn Page.record_changed(edit self, today: Day) {
 pub fn Page.record_unchanged(edit self, today: Day) {
   claim @interval >= old @interval
   claim @due == today + @interval
+  claim @standing is :live and @failed_days() == 0
 
   // An early visit doesn't show that the page stays the same for a whole interval.
   if @last_answer is some(last) and today - last >= @interval {
@@ -55,19 +67,99 @@ pub fn Page.is_first_visit_on(self, today: Day) -> Bool {
   if @last_visit is some(last) { last < today } else { true }
 }
 
-pub fn Page.failed_days(self) -> Int { @failures?.days else 0 }
+pub fn Page.failed_days(self) -> Int { @trouble?.streak.days else 0 }
 
-pub fn Page.record_failure(edit self, today: Day) {
+// Whether the index should stop showing it.
+pub fn Page.is_retired(self) -> Bool {
+  match @standing {
+    :live | :doubtful => false
+    :expired => true
+  }
+}
+
+// `site` already has this failure in it.
+pub fn Page.record_failure(edit self, today: Day, site: Site) {
   claim @interval == old @interval
+  claim @failed_days() == old @failed_days()
+    or (@failed_days() == old @failed_days() + 1 and (old self).is_first_visit_on(today))
+  claim @last_visit is some(last) and last >= today
+  claim worsens_in_order(old self, self, today)
+
+  // A site that's asleep loses no pages. Nor does one whose outage hasn't been recognized yet.
+  claim if site.condition() is :asleep { @standing == old @standing }
+  claim if site.condition() is not :vanished
+      and (old self).has_failed_since(site.last_answer)
+      and site.last_answer != today {
+    @standing == old @standing
+  }
 
   if not @is_first_visit_on(today) { return }
-  if edit @failures is some(streak) { streak.add(today) } else { @failures = Streak(today) }
   @last_visit = today
-  @due = today + retry_waits[min(@failed_days(), retry_waits.size) - 1]
+  if not @is_retired() {
+    if edit @trouble is some(trouble) {
+      trouble.add(today, site)
+    } else {
+      @trouble = Trouble(today)
+    }
+
+    @due = today + retry_waits[min(@failed_days(), retry_waits.size) - 1]
+    @judge(today, site)
+  } else {
+    @put_off_recheck(today)
+  }
+}
+
+spec fn Page.has_failed_since(self, day: Day?) -> Bool {
+  trouble = @trouble else return true
+  if day is some(answered) { answered <= trouble.streak.last } else { true }
+}
+
+// A page goes from live to doubtful, and on a later day to expired, each time on a day that it
+// fails.
+spec fn worsens_in_order(before: Page, after: Page, today: Day) -> Bool {
+  if after.standing == before.standing { return true }
+  after.trouble?.streak.last == today and after.since == today and match after.standing {
+    :doubtful => before.standing is :live
+    :expired => before.standing is :doubtful and before.since < today
+    :live => false
+  }
+}
+
+// Weighs today's failure, if there was one. Call this again if the site answers later in the day.
+pub fn Page.judge(edit self, today: Day, site: Site) {
+  claim @trouble?.streak == (old @trouble)?.streak and @interval == old @interval
+  claim worsens_in_order(old self, self, today)
+  claim if site.condition() is :asleep { @standing == old @standing }
+
+  edit trouble = @trouble else return
+  if trouble.streak.last != today { return }
+  trouble.weigh_latest(site)
+  if @standing is :live and trouble.raises_doubt(site) {
+    @standing = :doubtful
+    @since = today
+  } else if @standing is :doubtful and @since < today and trouble.shows_page_is_gone(site) {
+    @standing = :expired
+    @since = today
+    @put_off_recheck(today)
+  }
+}
+
+// Makes a retired page due, and leaves it retired until it answers.
+pub fn Page.ask_for_recheck(edit self, today: Day) {
+  claim self == Page { ..old self, due: @due }
+
+  if @is_retired() { @due = min(@due, today) }
+}
+
+// A retired page may come back, so it's tried after 60 days, 120, 240 and so on.
+fn Page.put_off_recheck(edit self, today: Day) {
+  @due = today + max(today - @since, first_recheck_wait)
 }
 
 fn Page.record_answer(edit self, today: Day) {
-  @failures = none
+  if @standing is not :live { @since = today }
+  @standing = :live
+  @trouble = none
   @last_visit = today
   @last_answer = today
   @due = today + @interval

@@ -7,6 +7,7 @@ import server/verbs { Verbs }
 import ./address { Address }
 import ./calendar { date_of, day_of }
 import ./catalog { Refusal, Report }
+import ./page { Standing }
 import ./state { database }
 
 pub fn add_routes(edit router: http.Router<Text>) {
@@ -73,10 +74,13 @@ fn Wanted.address(self) -> Address {
 data PageView {
   url: Text,
   site: Text,
+  standing: Standing,
+  since: time.Date,
   interval_days: Int,
   due: time.Date,
   last_answer: time.Date?,
   failed_days: Int,
+  strikes: Int,
 }
 
 PageView is Json { writes_null = true }
@@ -88,10 +92,13 @@ fn show_page(_: Staff<Text>, request: Request, wanted: Wanted) -> PageView {
     PageView {
       url: at.url,
       site: at.site,
+      standing: page.standing,
+      since: date_of(page.since),
       interval_days: page.interval,
       due: date_of(page.due),
       last_answer: page.last_answer.map(day => date_of(day)),
       failed_days: page.failed_days(),
+      strikes: page.trouble?.strikes else 0,
     }
   })
 }

@@ -2,16 +2,28 @@
 import server/saved_state { Tx }
 import server/store
 import ./address { Address }
+import ./calendar { Day, day_of }
 import ./page { Page }
 import ./site { Site }
 
 // The role of the index's keeper, and of her crawler and her index.
 pub const keeper_role = 1
 
-pub data PageIndexes { due: store.Index<(Text, Int)> }  // by site, and then by day
+pub data PageIndexes {
+  due: store.Index<(Text, Int)>,        // by site, and then by day
+  unweighed: store.Index<(Text, Int)>,  // by site, and the day of a failure that isn't a strike
+  retired: store.Index<Text>,           // by url
+}
 
 pub PageIndexes is store.Indexes<Address, Page> {
-  fn add_keys(edit self, at: Address, page: Page) { @due.add((at.site, page.due)) }
+  fn add_keys(edit self, at: Address, page: Page) {
+    @due.add((at.site, page.due))
+    if page.is_retired() {
+      @retired.add(at.url)
+    } else if page.trouble is some(trouble) and not trouble.is_latest_a_strike() {
+      @unweighed.add((at.site, trouble.streak.last))
+    }
+  }
 }
 
 pub type State {
@@ -37,5 +49,21 @@ pub State is saved_state.Stored {
     has_site = pages.all_changes(before.pages, (at, _, _) => sites.has(at.site))
       and sites.all_changes(before.sites, (name, _, _) => sites.has(name))
     tx.guard_rule("every page has a site", has_site)
+
+    today = day_of(tx.now)
+    is_earned = pages.all_changes(before.pages, (_, old_page, new_page) => {
+      page = new_page else return true
+      has_earned_its_failures(old_page else Page(today), page, today)
+    })
+
+    tx.guard_rule("a page gains one failed day a day, and expires only on such a day", is_earned)
   }
+}
+
+fn has_earned_its_failures(before: Page, after: Page, today: Day) -> Bool {
+  has_failed_today = after.trouble?.streak.last == today
+  can_gain_a_day = has_failed_today and before.trouble?.streak.last != today
+  can_expire = before.standing is :expired or (before.standing is :doubtful and has_failed_today)
+  after.failed_days() <= before.failed_days() + Int(can_gain_a_day)
+    and (after.standing is not :expired or can_expire)
 }

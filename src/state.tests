@@ -25,3 +25,24 @@ test "every page has a site" {
   expect not is_allowed(keeper_role, state => state.pages.insert(stray, Page(0)))
   expect not is_allowed(keeper_role, state => state.sites.remove(home.site))
 }
+
+// Returns a page that has failed on these days, on a site that answered on each of them.
+fn failed_on(days: [Day]) -> Page {
+  var page = Page(-100), site = Site()
+  for day in days {
+    site.record_answer(day)
+    page.record_failure(day, site)
+  }
+
+  page
+}
+
+test "a page gains one failed day a day, and expires only on such a day" {
+  expect is_allowed(keeper_role, state => state.pages.put(home, failed_on([0])))
+  expect not is_allowed(keeper_role, state => state.pages.put(home, failed_on([-1])))
+  expect not is_allowed(keeper_role, state => state.pages.put(home, failed_on([-1, 0])))
+
+  expired = failed_on([-40, -30, -20, -10, 0])
+  expect has_earned_its_failures(failed_on([-40, -30, -20, -10]), expired, 0)
+  expect not has_earned_its_failures(failed_on([-4, -3, -2, -1, 0]), expired, 1)
+}
