@@ -1,30 +1,37 @@
 // Adding pages, and taking in what the crawler found.
 import json { Json }
-import ./address
+import ./address { Address }
 import ./calendar { Day }
 import ./page { Page }
 import ./site { Site }
 import ./state { State }
 
 // Why one item of a batch was left out. A refused item changes nothing.
-pub type Refusal = bad_url | unknown_page
+pub type Refusal = bad_url | unknown_page | bad_target
 
-pub type Report = changed(Visited) | unchanged(Visited) | failed(Visited)
+pub type Report = changed(Visited) | unchanged(Visited) | moved(Moved) | failed(Visited)
 pub Report is Json { tag = :member("outcome") }
 pub data Visited { url: Text }
+pub data Moved { url: Text, to: Text }
 
 pub fn Report.url(self) -> Str {
   match self {
     :changed(visited) | :unchanged(visited) | :failed(visited) => visited.url
+    :moved(moved) => moved.url
   }
 }
 
-// Returns whether the page is new. If it's retired, it gets another visit.
+// Returns whether the page is new.
 pub fn add(edit state: State, url: Str, today: Day) -> Bool {
   at = address.parse(url) else fail Refusal.bad_url
+  add_or_recheck(edit state, at, Page(today), today)
+}
+
+// If there's a page at this address already, it's kept, and gets another visit if it's retired.
+fn add_or_recheck(edit state: State, at: Address, take new: Page, today: Day) -> Bool {
   if state.pages.update(at, page => page.ask_for_recheck(today)) { return false }
   if not state.sites.has(at.site) { state.sites.insert(at.site, Site()) }
-  state.pages.insert(at, Page(today))
+  state.pages.insert(at, new)
   true
 }
 
@@ -32,10 +39,20 @@ pub fn record(edit state: State, report: Report, today: Day) {
   at = address.parse(report.url()) else fail Refusal.bad_url
   var page = state.pages.get(at) else fail Refusal.unknown_page
   var site = state.site(at.site)
-  if report is not :failed(_) { site.record_answer(today) }
   match report {
     :changed(_) => page.record_changed(today)
     :unchanged(_) => page.record_unchanged(today)
+    :moved(moved) => {
+      target = address.parse(moved.to) else fail Refusal.bad_target
+      if target == at { fail Refusal.bad_target }
+
+      // Only a new move is followed, or two pages that point at each other would be due every day.
+      if not page.has_moved_to(target.url) {
+        _ = add_or_recheck(edit state, target, page.successor(today), today)
+      }
+
+      page.record_moved(today, target.url)
+    }
     :failed(_) => {
       // A retired page is expected to fail, so that says nothing about its site.
       if page.is_first_visit_on(today) and not page.is_retired() { site.record_failure(today) }
@@ -43,9 +60,11 @@ pub fn record(edit state: State, report: Report, today: Day) {
     }
   }
 
+  has_answered = report is not :failed(_)
+  if has_answered { site.record_answer(today) }
   state.sites.put(at.site, site)
   state.pages.put(at, page)
-  if report is not :failed(_) { weigh_todays_failures(edit state, at.site, today) }
+  if has_answered { weigh_todays_failures(edit state, at.site, today) }
 }
 
 // The site has just answered, so its pages that failed earlier today can't blame an outage.

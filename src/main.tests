@@ -1,5 +1,7 @@
 import server/scenarios { anonymous, kill, start }
-import ./scenes { add_pages, get_page, keeper, pass_days, report, server_settings }
+import ./scenes {
+  add_pages, get_page, keeper, pass_days, report, report_move, retired, server_settings, urls_in,
+}
 
 fn with_server(scene: fn()) { scenarios.run(main, settings: server_settings, scene) }
 
@@ -101,6 +103,7 @@ test "a missing page becomes doubtful and then expires, whichever report comes f
       _ = report("unchanged", [home])
       if not is_failure_first { _ = report("failed", [lost]) }
       expect get_page(lost).text_at("standing") == standing
+      expect retired().has(lost) == (standing == "expired")
       pass_days(8)
     }
 
@@ -108,7 +111,7 @@ test "a missing page becomes doubtful and then expires, whichever report comes f
     expect get_page(lost).text_at("standing") == "expired"
     expect get_page(lost).text_at("due") == "2027-04-10"
     _ = report("changed", [lost])
-    expect get_page(lost).text_at("standing") == "live"
+    expect get_page(lost).text_at("standing") == "live" and retired().is_empty()
   })
 }
 
@@ -122,5 +125,68 @@ test "a doubtful page doesn't expire while nobody checks it" with scenarios {
     }
 
     expect get_page(lost).text_at("standing") == "doubtful"
+  })
+}
+
+const new_home = "https://ann.test/"
+
+test "a moved page is retired, and its new address takes over its interval" with scenarios {
+  with_server(() => {
+    _ = add_pages([home])
+    _ = report("changed", [home])
+    expect report_move(home, "https://ANN.test").int_at("recorded") == 1
+    expect retired() == [home] and keeper().get("/retired").text_at("pages.0.moved_to") == new_home
+    expect get_page(new_home).int_at("interval_days") == 3
+    expect get_page(new_home).text_at("due") == "2027-03-01"
+  })
+}
+
+test "a move to a known page leaves that page alone" with scenarios {
+  with_server(() => {
+    _ = add_pages([home, new_home])
+    _ = report("changed", [new_home])
+    before = get_page(new_home).body
+    _ = report_move(home, new_home)
+    expect get_page(new_home).body == before
+  })
+}
+
+test "a move to nowhere, or to the same page, is refused" with scenarios {
+  to = each("nonsense", "https://ann.example/#top")
+  with_server(() => {
+    _ = add_pages([home])
+    before = get_page(home).body
+    expect report_move(home, to).text_at("refused.0.reason") == "bad_target"
+    expect get_page(home).body == before
+  })
+}
+
+test "a page that moves back is visited again, and a loop of moves comes to rest" with scenarios {
+  is_loop = each(true, false)
+  with_server(() => {
+    _ = add_pages([home])
+    _ = report_move(home, new_home)
+    pass_days(1)
+    _ = report_move(new_home, home)
+    expect get_page(home).text_at("due") == "2027-03-02"
+
+    if is_loop {
+      _ = report_move(home, new_home)
+      expect [home, new_home].all(url => get_page(url).text_at("due") == "2027-05-01")
+    } else {
+      _ = report("unchanged", [home])
+      expect retired() == [new_home]
+    }
+  })
+}
+
+test "the retired pages come in parts" with scenarios {
+  with_server(() => {
+    _ = add_pages([home, lost])
+    for url in [lost, home] { _ = report_move(url, new_home) }
+    first = keeper().get("/retired?limit=1")
+    second = keeper().get("/retired?limit=1&from={first.text_at("next")}")
+    expect urls_in(first) == [home] and urls_in(second) == [lost]
+    expect second.json_at("next") == "null"
   })
 }

@@ -15,11 +15,12 @@ const retry_waits = [1, 2, 4, 8, 16]
 // The number of days between visits while a page keeps answering.
 pub type Interval = Int where 1 <= it <= max_interval
 
-pub type Standing = live | doubtful | expired
+pub type Standing = live | doubtful | expired | moved
 
 pub type Page {
   pub readonly standing: Standing = :live,
   pub readonly since: Day,  // when it got that standing
+  pub readonly moved_to: Text? = none,
   pub readonly interval: Interval,
   pub readonly due: Int,
   pub readonly trouble: Trouble? = none,
@@ -27,6 +28,7 @@ pub type Page {
   pub readonly last_answer: Day? = none,
   last_change: Day? = none,
 }
+  claim (@standing is :moved) == (@moved_to is not none)
   claim if @trouble is some(trouble) { @last_visit is some(last) and last >= trouble.streak.last }
   claim if @standing is :expired {
     @trouble is some(trouble) and trouble.streak.days >= 5 and trouble.streak.span >= 30
@@ -35,6 +37,11 @@ pub type Page {
 pub Page is store.Row
 
 pub fn Page.new(today: Day) -> Page { Page { since: today, interval: first_interval, due: today } }
+
+// The same page at a new address, which keeps what was learned about how often it changes.
+pub fn Page.successor(self, today: Day) -> Page {
+  Page { since: today, interval: @interval, due: today }
+}
 
 pub fn Page.record_changed(edit self, today: Day) {
   claim @interval <= old @interval
@@ -61,6 +68,21 @@ pub fn Page.record_unchanged(edit self, today: Day) {
   @record_answer(today)
 }
 
+pub fn Page.record_moved(edit self, today: Day, to: Str) {
+  claim @standing is :moved and @moved_to is some(target) and target == to
+  claim @interval == old @interval and @failed_days() == 0
+
+  if not @has_moved_to(to) { @since = today }
+  @standing = :moved
+  @moved_to = to
+  @trouble = none
+  @last_visit = today
+  @last_answer = today
+  @put_off_recheck(today)
+}
+
+pub fn Page.has_moved_to(self, url: Str) -> Bool { @moved_to is some(target) and target == url }
+
 // Only a day's first report can be a failure that counts. After that the page has either answered
 // today, or already failed.
 pub fn Page.is_first_visit_on(self, today: Day) -> Bool {
@@ -71,9 +93,11 @@ pub fn Page.failed_days(self) -> Int { @trouble?.streak.days else 0 }
 
 // Whether the index should stop showing it.
 pub fn Page.is_retired(self) -> Bool {
+  claim result == (@standing is :expired or @standing is :moved)
+
   match @standing {
     :live | :doubtful => false
-    :expired => true
+    :expired | :moved => true
   }
 }
 
@@ -121,7 +145,7 @@ spec fn worsens_in_order(before: Page, after: Page, today: Day) -> Bool {
   after.trouble?.streak.last == today and after.since == today and match after.standing {
     :doubtful => before.standing is :live
     :expired => before.standing is :doubtful and before.since < today
-    :live => false
+    :live | :moved => false
   }
 }
 
@@ -159,6 +183,7 @@ fn Page.put_off_recheck(edit self, today: Day) {
 fn Page.record_answer(edit self, today: Day) {
   if @standing is not :live { @since = today }
   @standing = :live
+  @moved_to = none
   @trouble = none
   @last_visit = today
   @last_answer = today

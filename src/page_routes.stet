@@ -12,6 +12,7 @@ import ./state { database }
 
 pub fn add_routes(edit router: http.Router<Text>) {
   router.read("GET /page", show_page)
+  router.read("GET /retired", list_retired)
   router.write("DELETE /page", remove_page)
   router.with(batch_options, group => {
     group.write("POST /pages", add_pages)
@@ -76,6 +77,7 @@ data PageView {
   site: Text,
   standing: Standing,
   since: time.Date,
+  moved_to: Text?,
   interval_days: Int,
   due: time.Date,
   last_answer: time.Date?,
@@ -94,6 +96,7 @@ fn show_page(_: Staff<Text>, request: Request, wanted: Wanted) -> PageView {
       site: at.site,
       standing: page.standing,
       since: date_of(page.since),
+      moved_to: page.moved_to,
       interval_days: page.interval,
       due: date_of(page.due),
       last_answer: page.last_answer.map(day => date_of(day)),
@@ -109,5 +112,28 @@ fn remove_page(caller: Staff<Text>, request: Request, wanted: Wanted) -> Respons
     _ = error.found(state.pages.get(at))
     state.pages.remove(at)
     http.empty(204)
+  })
+}
+
+type ListSize = Int where 1 <= it <= max_batch
+data Paging is http.Query { from: Text = "", limit: ListSize = max_batch }
+
+data RetiredPage { url: Text, standing: Standing, since: time.Date, moved_to: Text? }
+data RetiredPages { pages: List<RetiredPage>, next: Text? }
+RetiredPages is Json { writes_null = true }
+
+// This is the whole of what the index should hide, so a page that has come back is just left out.
+fn list_retired(_: Staff<Text>, request: Request, paging: Paging) -> RetiredPages {
+  database.read(request, state => {
+    found = state.pages.all_by(it => it.retired).page(paging.from, paging.limit, (at, page) => {
+      RetiredPage {
+        url: at.url,
+        standing: page.standing,
+        since: date_of(page.since),
+        moved_to: page.moved_to,
+      }
+    })
+
+    RetiredPages { pages: found.items, next: found.next }
   })
 }

@@ -25,3 +25,15 @@ pub fn report(outcome: Str, urls: [Text]) -> Reply {
 pub fn get_page(url: Str) -> Reply { keeper().get("/page?url={url.percent_encode()}") }
 
 pub fn pass_days(count: Int) { scenarios.move_clock(24h * count) }
+
+pub fn report_move(url: Str, to: Str) -> Reply {
+  moved = json.object().put("url", url).put("outcome", "moved").put("to", to).finish()
+  keeper().post("/reports", "\{\"reports\":[{moved}]}")
+}
+
+// Returns the addresses in a reply's list of pages.
+pub fn urls_in(reply: Reply) -> List<Text> {
+  List.filled_by(reply.int_at("pages.size"), i => reply.text_at("pages.{i}.url"))
+}
+
+pub fn retired() -> List<Text> { urls_in(keeper().get("/retired")) }
