@@ -1,6 +1,7 @@
 import server/scenarios { anonymous, kill, start }
 import ./scenes {
-  add_pages, get_page, keeper, pass_days, report, report_move, retired, server_settings, urls_in,
+  add_pages, get_page, keeper, pass_days, report, report_move, retired, server_settings, set_limits,
+  urls_in,
 }
 
 fn with_server(scene: fn()) { scenarios.run(main, settings: server_settings, scene) }
@@ -188,5 +189,20 @@ test "the retired pages come in parts" with scenarios {
     second = keeper().get("/retired?limit=1&from={first.text_at("next")}")
     expect urls_in(first) == [home] and urls_in(second) == [lost]
     expect second.json_at("next") == "null"
+  })
+}
+
+test "a site has the usual limit unless it's given its own" with scenarios {
+  with_server(() => {
+    _ = add_pages([home])
+    expect keeper().get("/limits").body == `{"daily_budget":200,"site_limit":10}`
+    expect set_limits(-1, 5).status() == 400 and set_limits(50, 1_001).status() == 400
+    expect set_limits(50, 5).status() == 200
+    expect keeper().get("/sites/ann.example").int_at("pages_per_day") == 5
+
+    path = "/sites/ann.example/limit"
+    expect keeper().put(path, `{"pages_per_day":20}`).int_at("pages_per_day") == 20
+    expect keeper().delete(path).int_at("pages_per_day") == 5
+    expect keeper().put("/sites/bo.example/limit", `{"pages_per_day":20}`).status() == 404
   })
 }

@@ -37,3 +37,8 @@ pub fn urls_in(reply: Reply) -> List<Text> {
 }
 
 pub fn retired() -> List<Text> { urls_in(keeper().get("/retired")) }
+
+pub fn set_limits(daily_budget: Int, site_limit: Int) -> Reply {
+  limits = json.object().put("daily_budget", daily_budget).put("site_limit", site_limit)
+  keeper().put("/limits", limits.finish())
+}

@@ -1,6 +1,7 @@
 // What's known about a whole site, and whether it's having an outage.
 import server/store
 import ./calendar { Day }
+import ./limits { SiteLimit }
 import ./streak { Streak }
 
 const failures_to_sleep = 3
@@ -11,7 +12,12 @@ pub type Condition = awake | asleep | vanished
 // The failures since the site last answered, on days when none of its pages did.
 pub data Silence { streak: Streak, failures: Int }
 
-pub type Site { pub readonly last_answer: Day? = none, pub readonly silence: Silence? = none }
+pub type Site {
+  pub own_limit: SiteLimit? = none,
+  pub readonly last_answer: Day? = none,
+  pub readonly silence: Silence? = none,
+}
+
 pub Site is store.Row
 pub Site is Equal
 

@@ -1,14 +1,30 @@
-// The routes by which the keeper looks at a site.
+// The routes by which the keeper looks at a site, and limits the visits.
 import error
 import json { Json }
 import time
-import server/http { Request, Staff }
+import server/http { Request, Response, Staff }
 import server/verbs { Verbs }
 import ./calendar { date_of }
+import ./limits { Limits, SiteLimit }
 import ./site { Condition }
-import ./state { database }
+import ./state { database, State }
 
-pub fn add_routes(edit router: http.Router<Text>) { router.read("GET /sites/:host", show_site) }
+pub fn add_routes(edit router: http.Router<Text>) {
+  router.read("GET /limits", show_limits)
+  router.write("PUT /limits", set_limits)
+  router.read("GET /sites/:host", show_site)
+  router.write("PUT /sites/:host/limit", set_site_limit)
+  router.write("DELETE /sites/:host/limit", clear_site_limit)
+}
+
+fn show_limits(_: Staff<Text>) -> Limits { database.state().limits }
+
+fn set_limits(caller: Staff<Text>, request: Request, new: Limits) -> Response {
+  database.write(request, caller, (state, _) => {
+    state.limits = new
+    http.json_of(200, new)
+  })
+}
 
 data SiteView {
   site: Text,
@@ -16,20 +32,47 @@ data SiteView {
   last_answer: time.Date?,
   silent_days: Int,
   pages: Int,
+  pages_per_day: Int,
 }
 
 SiteView is Json { writes_null = true }
 
+fn view(state: State, name: Str) -> SiteView {
+  site = error.found(state.sites.get(name))
+  SiteView {
+    site: name,
+    condition: site.condition(),
+    last_answer: site.last_answer.map(day => date_of(day)),
+    silent_days: site.silence?.streak.days else 0,
+    pages: state.pages.all_by(it => it.due).under(name).count(),
+    pages_per_day: state.site_limit(name),
+  }
+}
+
 fn show_site(_: Staff<Text>, request: Request, host: Str) -> SiteView {
-  name = host.lower_ascii()
-  database.read(request, state => {
-    site = error.found(state.sites.get(name))
-    SiteView {
-      site: name,
-      condition: site.condition(),
-      last_answer: site.last_answer.map(day => date_of(day)),
-      silent_days: site.silence?.streak.days else 0,
-      pages: state.pages.all_by(it => it.due).under(name).count(),
-    }
+  database.read(request, state => view(state, host.lower_ascii()))
+}
+
+data NewLimit is Json { pages_per_day: SiteLimit }
+
+fn set_site_limit(caller: Staff<Text>, request: Request, host: Str, new: NewLimit) -> Response {
+  save_site_limit(caller, request, host.lower_ascii(), new.pages_per_day)
+}
+
+fn clear_site_limit(caller: Staff<Text>, request: Request, host: Str) -> Response {
+  save_site_limit(caller, request, host.lower_ascii(), none)
+}
+
+fn save_site_limit(
+  caller: Staff<Text>,
+  request: Request,
+  name: Str,
+  limit: SiteLimit?,
+) -> Response {
+  database.write(request, caller, (state, _) => {
+    var site = error.found(state.sites.get(name))
+    site.own_limit = limit
+    state.sites.put(name, site)
+    http.json_of(200, view(state, name))
   })
 }

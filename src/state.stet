@@ -3,6 +3,7 @@ import server/saved_state { Tx }
 import server/store
 import ./address { Address }
 import ./calendar { Day, day_of }
+import ./limits { Limits, SiteLimit }
 import ./page { Page }
 import ./site { Site }
 
@@ -27,6 +28,7 @@ pub PageIndexes is store.Indexes<Address, Page> {
 }
 
 pub type State {
+  pub limits: Limits = limits.initial,
   pub pages: store.Table<Address, Page, store.InMemory, PageIndexes> = store.Table(),
   pub sites: store.Table<Text, Site> = store.Table(),
 }
@@ -38,13 +40,21 @@ pub const database = saved_state.Database<State>.new()
 // For a name that came from a stored page.
 pub fn State.site(self, name: Str) -> Site { @sites.get(name) else panic("every page has a site") }
 
+pub fn State.site_limit(self, name: Str) -> SiteLimit {
+  @site(name).own_limit else @limits.site_limit
+}
+
 pub State is saved_state.Stored {
   fn rules(before: State, after: State, edit tx: Tx) {
-    State { pages, sites } = after  // A new table won't compile until it's listed here.
+    State { limits: _, pages, sites } = after  // A new table won't compile until it's listed here.
 
-    is_untouched = pages.all_changes(before.pages, (_, _, _) => false)
+    is_untouched = after.limits == before.limits
+      and pages.all_changes(before.pages, (_, _, _) => false)
       and sites.all_changes(before.sites, (_, _, _) => false)
-    tx.guard_rule("only the keeper changes pages and sites", tx.role >= keeper_role or is_untouched)
+    tx.guard_rule(
+      "only the keeper changes limits, pages and sites",
+      tx.role >= keeper_role or is_untouched,
+    )
 
     has_site = pages.all_changes(before.pages, (at, _, _) => sites.has(at.site))
       and sites.all_changes(before.sites, (name, _, _) => sites.has(name))
