@@ -8,11 +8,13 @@ import server/auth
 import server/config
 import server/http
 import server/saved_state
+import ./daily_list
 import ./page_routes
 import ./site_routes
 import ./state { database, keeper_role }
 
 fn add_routes(edit router: http.Router<Text>) {
+  daily_list.add_routes(edit router)
   page_routes.add_routes(edit router)
   site_routes.add_routes(edit router)
   router.health("/healthz", () => true)

@@ -1,7 +1,8 @@
+import tasks
 import server/scenarios { anonymous, kill, start }
 import ./scenes {
-  add_pages, get_page, keeper, pass_days, report, report_move, retired, server_settings, set_limits,
-  urls_in,
+  add_pages, ask_for_list, get_page, keeper, pass_days, report, report_move, retired,
+  server_settings, set_limits, urls_in,
 }
 
 fn with_server(scene: fn()) { scenarios.run(main, settings: server_settings, scene) }
@@ -204,5 +205,38 @@ test "a site has the usual limit unless it's given its own" with scenarios {
     expect keeper().put(path, `{"pages_per_day":20}`).int_at("pages_per_day") == 20
     expect keeper().delete(path).int_at("pages_per_day") == 5
     expect keeper().put("/sites/bo.example/limit", `{"pages_per_day":20}`).status() == 404
+  })
+}
+
+test "a day's list outlasts a crash, and the next day has a new one" with scenarios {
+  with_server(() => {
+    _ = set_limits(1, 1)
+    _ = add_pages([home, lost])
+    expect ask_for_list().body
+      == `{"date":"2027-03-01","daily_budget":1,"handed_out":1,`
+        + `"pages":[{"url":"https://ann.example/","site":"ann.example"}]}`
+    _ = report("unchanged", [home])
+
+    kill()
+    start([])
+    expect urls_in(ask_for_list()).is_empty()
+    pass_days(1)
+    expect urls_in(ask_for_list()) == [lost]
+  })
+}
+
+test "whatever fails, crawlers that work at once get no more than the budget between them"
+    with scenarios {
+  with_server(() => {
+    _ = set_limits(2, 2)
+    _ = add_pages(List.filled_by(6, i => "https://site{i}.example/"))
+    lists = simulate(() => tasks.map_index(3, _ => {
+      reply = ask_for_list()
+      urls = if reply.end is :status(200) { urls_in(reply) } else { [] }
+      _ = report("unchanged", urls)
+      urls
+    }))
+
+    expect Set.of(lists.flat_map(urls => urls) + urls_in(ask_for_list())).size == 2
   })
 }

@@ -42,3 +42,5 @@ pub fn set_limits(daily_budget: Int, site_limit: Int) -> Reply {
   limits = json.object().put("daily_budget", daily_budget).put("site_limit", site_limit)
   keeper().put("/limits", limits.finish())
 }
+
+pub fn ask_for_list() -> Reply { keeper().post("/today", "") }

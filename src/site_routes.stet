@@ -11,6 +11,8 @@ import ./state { database, State }
 
 pub fn add_routes(edit router: http.Router<Text>) {
   router.read("GET /limits", show_limits)
+
+  // allow(mass-assignment): the keeper is meant to set every limit.
   router.write("PUT /limits", set_limits)
   router.read("GET /sites/:host", show_site)
   router.write("PUT /sites/:host/limit", set_site_limit)

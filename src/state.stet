@@ -31,6 +31,9 @@ pub type State {
   pub limits: Limits = limits.initial,
   pub pages: store.Table<Address, Page, store.InMemory, PageIndexes> = store.Table(),
   pub sites: store.Table<Text, Site> = store.Table(),
+
+  // Each page's position on a day's list, by day, site and url.
+  pub visits: store.Table<(Int, Text, Text), Int> = store.Table(),
 }
 
 pub State is store.Tables
@@ -44,9 +47,12 @@ pub fn State.site_limit(self, name: Str) -> SiteLimit {
   @site(name).own_limit else @limits.site_limit
 }
 
+pub fn State.is_listed(self, at: Address, day: Day) -> Bool { @visits.has((day, at.site, at.url)) }
+
 pub State is saved_state.Stored {
   fn rules(before: State, after: State, edit tx: Tx) {
-    State { limits: _, pages, sites } = after  // A new table won't compile until it's listed here.
+    // A new table won't compile until it's listed here.
+    State { limits: _, pages, sites, visits } = after
 
     is_untouched = after.limits == before.limits
       and pages.all_changes(before.pages, (_, _, _) => false)
@@ -67,6 +73,14 @@ pub State is saved_state.Stored {
     })
 
     tx.guard_rule("a page gains one failed day a day, and expires only on such a day", is_earned)
+
+    within_limits = visits.all_changes(before.visits, ((day, name, _), _, position) => {
+      if position is none { return day < today }
+      visits.count_under(day) <= after.limits.daily_budget
+        and visits.count_under((day, name)) <= after.site_limit(name)
+    })
+
+    tx.guard_rule("a day's list stays within its limits, and only grows", within_limits)
   }
 }
 

@@ -7,6 +7,7 @@ fn is_allowed(role: Int, make_edit: fn(edit State)) -> Bool {
   var before = State {}
   before.sites.insert(home.site, Site())
   before.pages.insert(home, Page(0))
+  for day in [-1, 0] { before.list(day, 1) }
   var after = copy before, tx = saved_state.fake_tx("ann", Moment.epoch(), role)
   make_edit(edit after)
   saved_state.run_rules(before, after, edit tx)
@@ -47,4 +48,20 @@ test "a page gains one failed day a day, and expires only on such a day" {
   expired = failed_on([-40, -30, -20, -10, 0])
   expect has_earned_its_failures(failed_on([-40, -30, -20, -10]), expired, 0)
   expect not has_earned_its_failures(failed_on([-4, -3, -2, -1, 0]), expired, 1)
+}
+
+fn State.list(edit self, day: Day, count: Int) {
+  for i in 0..count { @visits.put((day, home.site, "{i}"), i) }
+}
+
+test "a day's list stays within its limits, and only grows" {
+  expect is_allowed(keeper_role, state => state.list(0, 10))
+  expect not is_allowed(keeper_role, state => state.list(0, 11))
+  expect not is_allowed(keeper_role, state => {
+    state.limits.daily_budget = 4
+    state.list(0, 5)
+  })
+
+  expect is_allowed(keeper_role, state => state.visits.remove((-1, home.site, "0")))
+  expect not is_allowed(keeper_role, state => state.visits.remove((0, home.site, "0")))
 }

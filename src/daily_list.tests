@@ -1,0 +1,81 @@
+import ./catalog { Visited }
+import ./limits { Limits }
+
+// A page is written as its site's letter and a number, as in "a1".
+fn url_of(name: Str) -> Text { "https://{name[..1]}/{name[1..]}" }
+
+fn State.add(edit self, names: Str, today: Day) {
+  for name in names.words() { _ = catalog.add(edit self, url_of(name), today) }
+}
+
+fn State.answer(edit self, names: Str, today: Day) {
+  for name in names.words() {
+    catalog.record(edit self, :unchanged(Visited { url: url_of(name) }), today)
+  }
+}
+
+fn State.list(edit self, today: Day) -> Text {
+  hand_out(edit self, today).map(at => "{at.site}{at.url.cut_last('/').1 else ""}").join(" ")
+}
+
+fn with_pages(names: Str, daily_budget: limits.Budget, site_limit: limits.SiteLimit) -> State {
+  var state = State { limits: Limits { daily_budget, site_limit } }
+  state.add(names, 0)
+  state
+}
+
+test "sites take turns, up to the budget and their limits" {
+  (budget, limit, list) = each(
+    (9, 9, "a1 b1 c1 a2 c2 a3"),
+    (4, 9, "a1 b1 c1 a2"),
+    (9, 1, "a1 b1 c1"),
+    (0, 9, ""),
+    (9, 0, ""),
+  )
+  var state = with_pages("a1 a2 a3 b1 c1 c2", budget, limit)
+  expect state.list(0) == list
+}
+
+test "only due pages are listed, and the longest wait goes first" {
+  var state = with_pages("a1 b1 b2", 9, 9)
+  state.answer("b2", 0)
+  state.answer("a1", 1)
+  state.answer("b1", 2)
+  expect state.list(6) == ""
+  expect state.list(7) == "b2"
+  expect state.list(9) == "b2 a1 b1"
+}
+
+test "asking again gives what's left of the same list" {
+  var state = with_pages("a1 a2 a3 b1 b2", 3, 9)
+  expect state.list(0) == "a1 b1 a2"
+  state.answer("a1", 0)
+  expect state.list(0) == "b1 a2"
+  state.answer("b1 a2", 0)
+  expect state.list(0) == ""
+  expect state.list(1) == "a3 b2"
+}
+
+test "a page that's added later joins the list if there's room" {
+  var state = with_pages("a1", 3, 9)
+  expect state.list(0) == "a1"
+  state.add("a2 a3 b1", 0)
+  expect state.list(0) == "a1 b1 a2"
+}
+
+test "a lowered limit applies at once, and frees no room" {
+  var state = with_pages("a1 a2 a3 b1", 4, 9)
+  expect state.list(0) == "a1 b1 a2 a3"
+  state.answer("a3", 0)
+  state.add("c1", 0)
+  state.limits.site_limit = 2
+  expect state.list(0) == "a1 b1"
+  state.limits.daily_budget = 2
+  expect state.list(0) == "a1"
+}
+
+test "old lists are dropped" {
+  var state = with_pages("a1", 9, 9)
+  for day in 0..5 { _ = state.list(day) }
+  expect state.visits.size() == 2
+}
