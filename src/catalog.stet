@@ -39,6 +39,7 @@ pub fn record(edit state: State, report: Report, today: Day) {
   at = address.parse(report.url()) else fail Refusal.bad_url
   var page = state.pages.get(at) else fail Refusal.unknown_page
   var site = state.site(at.site)
+  was_failing = page.failed_days() > 0
   match report {
     :changed(_) => page.record_changed(today)
     :unchanged(_) => page.record_unchanged(today)
@@ -62,6 +63,7 @@ pub fn record(edit state: State, report: Report, today: Day) {
 
   has_answered = report is not :failed(_)
   if has_answered { site.record_answer(today) }
+  if has_answered and was_failing { site.record_recovery(today) }
   state.sites.put(at.site, site)
   state.pages.put(at, page)
   if has_answered { weigh_todays_failures(edit state, at.site, today) }

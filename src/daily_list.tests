@@ -14,6 +14,12 @@ fn State.answer(edit self, names: Str, today: Day) {
   }
 }
 
+fn State.fail_on(edit self, names: Str, today: Day) {
+  for name in names.words() {
+    catalog.record(edit self, :failed(Visited { url: url_of(name) }), today)
+  }
+}
+
 fn State.list(edit self, today: Day) -> Text {
   hand_out(edit self, today).map(at => "{at.site}{at.url.cut_last('/').1 else ""}").join(" ")
 }
@@ -78,4 +84,23 @@ test "old lists are dropped" {
   var state = with_pages("a1", 9, 9)
   for day in 0..5 { _ = state.list(day) }
   expect state.visits.size() == 2
+}
+
+test "a failing page shares its turn with the page that answered last" {
+  var state = with_pages("a1 a2 a3 b1", 9, 9)
+  state.answer("a2", 0)
+  state.answer("a3", 1)
+  state.fail_on("a1", 1)
+  state.add("c1", 2)
+  expect state.list(2) == "b1 a1 a3 c1"
+}
+
+test "a sleeping site gets one probe, of a page that hasn't failed" {
+  var state = with_pages("a1 a2 a3 a4 a5", 9, 9)
+  state.fail_on("a1 a2 a3", 0)
+  expect state.list(1) == "a4"
+  state.fail_on("a4", 1)
+  expect state.list(1) == "" and state.list(2) == "" and state.list(3) == "a5"
+  state.answer("a5", 3)
+  expect state.list(3) == "a1 a2 a3 a4"
 }

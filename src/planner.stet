@@ -2,20 +2,39 @@
 // ration.stet decides how many there's room for.
 import ./address { Address }
 import ./calendar { Day }
+import ./page { Page }
+import ./site { Site }
 import ./state { State }
 
 // The sites take turns. Within a turn, the page that has waited longest goes first.
-data Proposal { at: Address, turn: Int, due: Int }
+data Proposal { at: Address, turn: Int, due: Int, is_failing: Bool = false }
 
 // Returns pages that aren't on today's list yet, with the most deserving first.
 pub fn propose(state: State, today: Day) -> List<Address> {
   var proposals = List<Proposal>()
-  for row in state.sites.all() { proposals.append(propose_for_site(state, row.key(), today)) }
+  for row in state.sites.all() {
+    proposals.append(propose_for_site(state, row.key(), row.value(), today))
+  }
+
   proposals.sort_by(proposal => (proposal.turn, proposal.due))
   proposals.map(proposal => proposal.at)
 }
 
-fn propose_for_site(state: State, name: Str, today: Day) -> List<Proposal> {
+fn propose_for_site(state: State, name: Str, site: Site, today: Day) -> List<Proposal> {
+  // A sleeping site gets just one visit now and then, to see if it's back.
+  if site.next_probe() is some(due)
+      and state.pages.all_by(it => it.health).under(name).count() > 0 {
+    if due > today or state.visits.count_under((today, name)) > 0 { return [] }
+    (at, _) = healthiest(state, name, today) else return []
+    return [Proposal { at, turn: 0, due }]
+  }
+
+  var proposals = due_pages(state, name, today)
+  if site.last_answer != today { add_witness(edit proposals, state, site, today) }
+  proposals
+}
+
+fn due_pages(state: State, name: Str, today: Day) -> List<Proposal> {
   listed = state.visits.count_under((today, name))
   room = state.site_limit(name) - listed
   var proposals = List<Proposal>()
@@ -23,9 +42,38 @@ fn propose_for_site(state: State, name: Str, today: Day) -> List<Proposal> {
     if proposals.size >= room { break }
     (at, page) = (row.key(), row.value())
     if page.is_first_visit_on(today) and not state.is_listed(at, today) {
-      proposals.push(Proposal { at, turn: listed + proposals.size, due: page.due })
+      is_failing = page.failed_days() > 0 and not page.is_retired()
+      proposals.push(Proposal { at, turn: listed + proposals.size, due: page.due, is_failing })
     }
   }
 
   proposals
+}
+
+// A failure only counts if the rest of the site answers. So a failing page shares its turn with a
+// healthy one, its witness, even if that isn't due.
+fn add_witness(edit proposals: List<Proposal>, state: State, site: Site, today: Day) {
+  position = proposals.find_where(proposal => proposal.is_failing) else return
+  failing = copy proposals[position]
+  (at, page) = healthiest(state, failing.at.site, today) else return
+  is_covered = state.is_listed(at, today) or proposals[..position].any(earlier => earlier.at == at)
+  if page.failed_days() > 0 or is_covered { return }
+
+  // There may be room for only one of the two. They then alternate, since the failure leaves the
+  // site silent, and the witness ends the silence.
+  proposals.retain(proposal => proposal.at != at)
+  proposals.insert(if site.silence is none { position + 1 } else { position }, Proposal {
+    at,
+    turn: failing.turn,
+    due: failing.due,
+  })
+}
+
+// Returns the page that's likeliest to answer, of those that may be visited today.
+fn healthiest(state: State, name: Str, today: Day) -> (Address, Page)? {
+  for row in state.pages.all_by(it => it.health).under(name) {
+    if row.value().is_first_visit_on(today) { return (row.key(), row.value()) }
+  }
+
+  none
 }

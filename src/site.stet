@@ -7,6 +7,9 @@ import ./streak { Streak }
 const failures_to_sleep = 3
 const days_to_vanish = 180
 
+// This is less than a week, so that the probes fall on each weekday in turn.
+const max_probe_wait = 6
+
 pub type Condition = awake | asleep | vanished
 
 // The failures since the site last answered, on days when none of its pages did.
@@ -15,6 +18,7 @@ pub data Silence { streak: Streak, failures: Int }
 pub type Site {
   pub own_limit: SiteLimit? = none,
   pub readonly last_answer: Day? = none,
+  pub readonly last_recovery: Day? = none,  // when a page that had been failing last answered
   pub readonly silence: Silence? = none,
 }
 
@@ -31,12 +35,20 @@ pub fn Site.condition(self) -> Condition {
   if silence.failures >= failures_to_sleep { :asleep } else { :awake }
 }
 
+// Returns the day on which to see if a sleeping site is back, or none if it isn't asleep.
+pub fn Site.next_probe(self) -> Int? {
+  streak = try @silence?.streak
+  if @condition() is :asleep { streak.last + min(streak.days, max_probe_wait) } else { none }
+}
+
 pub fn Site.record_answer(edit self, today: Day) {
   claim @condition() is :awake and @last_answer == today
 
   @last_answer = today
   @silence = none
 }
+
+pub fn Site.record_recovery(edit self, today: Day) { @last_recovery = today }
 
 // Call this at most once a day for each page, so that one page's retries don't look like an outage.
 pub fn Site.record_failure(edit self, today: Day) {

@@ -26,7 +26,10 @@ pub fn Trouble.new(today: Day) -> Trouble { Trouble { streak: Streak(today) } }
 pub fn Trouble.add(edit self, today: Day, site: Site) {
   if today <= @streak.last { return }
   @latest = :no_sign
-  if site.last_answer is some(day) and day > @streak.last {
+  if site.last_recovery is some(day) and day >= @streak.last {
+    // This site comes and goes, so its answers on other days say nothing about this page.
+    @hints = 0
+  } else if site.last_answer is some(day) and day > @streak.last {
     @latest = :hint
     @hints += 1
   }

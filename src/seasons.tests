@@ -1,0 +1,91 @@
+// These tests let a crawler follow the daily lists for a year or more, on a made-up web.
+import random
+import ./catalog { Report, Visited }
+import ./daily_list
+import ./limits { Budget, Limits, SiteLimit }
+import ./state { State }
+
+data Season { visits: List<(Int, Text)> = [], first_retired: Map<Text, Int> = Map() }
+
+fn Season.visits_between(self, first: Int, last: Int) -> Int {
+  @visits.count(((day, _)) => first <= day <= last)
+}
+
+fn site_with(page_count: Int, daily_budget: Budget, site_limit: SiteLimit) -> State {
+  var state = State { limits: Limits { daily_budget, site_limit } }
+  for i in 0..page_count { _ = catalog.add(edit state, "https://a/{i}", 0) }
+  state
+}
+
+fn State.retired(self) -> List<Text> { @pages.all_by(it => it.retired).keys().map(at => at.url) }
+
+// `answers` says whether a page can be fetched on a day. No page ever changes, so the healthy ones
+// are seldom due.
+fn crawl(edit state: State, days: Int, answers: fn(Int, Str) -> Bool) -> Season {
+  var season = Season {}
+  for day in 0..days {
+    for at in daily_list.hand_out(edit state, day) {
+      visited = Visited { url: at.url }
+      report: Report = if answers(day, at.url) { :unchanged(visited) } else { :failed(visited) }
+      catalog.record(edit state, report, day)
+      season.visits.push((day, at.url))
+    }
+
+    for url in state.retired() { _ = season.first_retired.get_or_insert(url, day) }
+  }
+
+  season
+}
+
+test "a dead page on a quiet site expires a month after it's first missed" {
+  var state = site_with(3, 9, 9)
+  season = crawl(edit state, 300, (day, url) => day < 100 or url != "https://a/1")
+  (missed, _) = season.visits.first_where(((day, url)) => day >= 100 and url == "https://a/1")
+    else panic("it's visited")
+  expect season.first_retired == Map.of_pairs([("https://a/1", missed + 31)])
+}
+
+test "dead pages expire even at one visit a day, or when they're most of a site" {
+  (budget, limit) = each((1, 9), (9, 1), (2, 2), (9, 9))
+  var state = site_with(6, budget, limit)
+  _ = crawl(edit state, 365, (day, url) => day < 10 or url == "https://a/3")
+  expect state.retired() == [0, 1, 2, 4, 5].map(i => "https://a/{i}")
+}
+
+test "a site that sleeps for five months loses no pages, costs little, and is found again" {
+  (page_count, limit) = (each(1, 2, 40), each(1, 9))
+  var state = site_with(page_count, 9, limit)
+  season = crawl(edit state, 250, (day, _) => not (50 <= day < 200))
+  expect season.first_retired.is_empty()
+  expect season.visits_between(120, 199) <= 14
+  expect state.pages.all().values().all(page => page.standing is :live and page.failed_days() == 0)
+}
+
+test "a site that's only up at weekends loses no pages" {
+  (page_count, limit) = (each(1, 2, 20), each(1, 9))
+  var state = site_with(page_count, 9, limit)
+  expect crawl(edit state, 730, (day, _) => day % 7 >= 5).first_retired.is_empty()
+}
+
+test "a site that's up on one day in three, at random, loses no pages" {
+  (seed, page_count, limit) = (each(0..10), each(2, 20), each(1, 9))
+  var rng = random.new(u64(seed)), state = site_with(page_count, 9, limit)
+  is_up = List.filled_by(730, _ => rng.below(3) == 0)
+  expect crawl(edit state, 730, (day, _) => is_up[day]).first_retired.is_empty()
+}
+
+test "a vanished site's pages expire after half a year, and return if it does" {
+  page_count = each(1, 20)
+  var state = site_with(page_count, 9, 9)
+  season = crawl(edit state, 600, (day, _) => day >= 400)
+  expect season.first_retired.size == page_count
+  expect season.first_retired.values().all(day => 180 <= day <= 240)
+  expect state.retired().is_empty()
+}
+
+test "a large site doesn't crowd out the small ones" {
+  var state = site_with(200, 4, 9)
+  for i in 0..10 { _ = catalog.add(edit state, "https://small{i}/", 0) }
+  season = crawl(edit state, 4, (_, _) => true)
+  expect season.visits.count(((_, url)) => url.contains("small")) == 10
+}
