@@ -7,21 +7,30 @@ import system
 import server/auth
 import server/config
 import server/http
+import server/members
 import server/saved_state
+import ./accounts
 import ./daily_list
+import ./owners
 import ./page_routes
 import ./site_routes
 import ./state { database, keeper_role }
 
 fn add_routes(edit router: http.Router<Text>) {
+  accounts.add_routes(edit router)
   daily_list.add_routes(edit router)
+  owners.add_routes(edit router)
   page_routes.add_routes(edit router)
   site_routes.add_routes(edit router)
   router.health("/healthz", () => true)
 }
 
 fn sign_in(keepers: config.Tokens, request: http.SignInRequest) -> auth.SignIn<Text> {
-  auth.by_proof(auth.verify_token(request.bearer(), keepers), keeper_role)
+  if auth.verify_token(request.bearer(), keepers) is some(proof) {
+    return auth.by_proof(proof, keeper_role)
+  }
+
+  members.identify_caller(request, database.members())
 }
 
 fn main() {
@@ -33,7 +42,7 @@ fn main() {
 
   // Check the settings first, since opening the data may upgrade it, and that can't be undone.
   http_config.validate(host)
-  with saved_state.Store = database.open() {
+  with saved_state.Store = database.open(saved_state.Options { members: accounts.options }) {
     cores.each(config.core_count(port), _ => {
       http.serve(
         host,

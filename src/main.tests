@@ -1,8 +1,10 @@
 import tasks
-import server/scenarios { anonymous, kill, start }
+import server/access_test { Customer }
+import server/request_search
+import server/scenarios { anonymous, becomes_true, kill, start }
 import ./scenes {
-  add_pages, ask_for_list, get_page, keeper, pass_days, report, report_move, retired,
-  server_settings, set_limits, urls_in,
+  add_pages, ask_for_list, claim_site, get_page, keeper, pass_days, report, report_move,
+  report_proof, retired, server_settings, set_limits, sign_up, urls_in,
 }
 
 fn with_server(scene: fn()) { scenarios.run(main, settings: server_settings, scene) }
@@ -239,4 +241,74 @@ test "whatever fails, crawlers that work at once get no more than the budget bet
 
     expect Set.of(lists.flat_map(urls => urls) + urls_in(ask_for_list())).size == 2
   })
+}
+
+test "a member is an owner while the site shows their code" with scenarios {
+  with_server(() => {
+    _ = add_pages([home, new_home])
+    (ann, bo) = (sign_up("ann"), sign_up("bo"))
+    (anns, bos) = (claim_site(ann, "ann.example"), claim_site(bo, "ann.example"))
+    expect anns != bos and claim_site(ann, "ANN.example") == anns
+    expect ann.put("/claims/unknown.example", "").status() == 404
+
+    proofs = keeper().get("/proofs")
+    expect proofs.text_at("proofs.0.url") == "https://ann.example/.well-known/freshness-keeper.txt"
+    expect not proofs.contains(anns)
+
+    // A code works only on its own site, and on a line of its own.
+    _ = claim_site(ann, "ann.test")
+    expect report_proof("ann.test", anns).int_at("verified_owners") == 0
+    file = "\u{feff} {anns}\r\nnot {bos}"
+    expect report_proof("ann.example", file).int_at("verified_owners") == 1
+    expect ann.get("/claims").json_at("claims.0.is_verified") == "true"
+    expect bo.get("/claims").json_at("claims.0.is_verified") == "false"
+
+    expect report_proof("ann.example", bos).int_at("verified_owners") == 1
+    expect ann.get("/claims").json_at("claims.0.is_verified") == "false"
+    expect bo.delete("/claims/ann.example").status() == 204
+    expect ann.delete("/me").status() == 204
+    expect becomes_true(1m, () => keeper().get("/proofs").int_at("proofs.size") == 0)
+  })
+}
+
+// A customer is one owner with one site.
+fn set_up_customer(name: Str) -> Customer {
+  (owner, site) = (sign_up(name), "{name}.example")
+  urls = List.filled_by(4, i => "https://{site}/{i}")
+  _ = add_pages(urls)
+  _ = report_proof(site, claim_site(owner, site))
+  _ = ask_for_list()
+  _ = report("changed", urls[..1])
+  _ = report("failed", urls[1..2])
+  _ = report_move(urls[2], urls[3])
+  _ = get_page(urls[0])
+  _ = keeper().delete("/page?url={urls[3]}")
+  Customer {
+    people: [owner],
+    staff: [keeper()],
+    staff_only: [
+      "/page",
+      "/pages",
+      "/reports",
+      "/retired",
+      "/today",
+      "/limits",
+      "/sites/*",
+      "/proofs/*",
+    ],
+  }
+}
+
+// This tries every route as every kind of caller.
+test "owners are kept apart, and away from the keeper's routes" with scenarios {
+  set_time_limit(5m)
+
+  // Anyone may claim any site, since a claim allows nothing until it's verified.
+  access_test.run(with_server, set_up_customer, [:shared_input("PUT /claims/:host", "host")])
+}
+
+// This sends thousands of generated requests, and fails if one breaks a rule in state.stet, causes
+// a panic or gets a 500.
+test "no sequence of requests breaks a rule" (seed: request_search.Seed) with scenarios {
+  request_search.run(with_server, seed, set_up_customer)
 }

@@ -8,6 +8,7 @@ import ./address { Address }
 import ./calendar { date_of, day_of }
 import ./catalog { Refusal, Report }
 import ./page { Standing }
+import ./paging { Paging }
 import ./state { database }
 
 pub fn add_routes(edit router: http.Router<Text>) {
@@ -114,9 +115,6 @@ fn remove_page(caller: Staff<Text>, request: Request, wanted: Wanted) -> Respons
     http.empty(204)
   })
 }
-
-type ListSize = Int where 1 <= it <= max_batch
-data Paging is http.Query { from: Text = "", limit: ListSize = max_batch }
 
 data RetiredPage { url: Text, standing: Standing, since: time.Date, moved_to: Text? }
 data RetiredPages { pages: List<RetiredPage>, next: Text? }

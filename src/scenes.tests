@@ -1,7 +1,7 @@
 // Helpers for the tests that run the real server on a simulated network, disk and clock. Each scene
 // begins on 2027-03-01.
 import json
-import server/scenarios { Reply, TestClient, as_user }
+import server/scenarios { Reply, TestClient, anonymous, as_user }
 
 const keeper_token = "a-long-token-for-the-tests"
 
@@ -44,3 +44,16 @@ pub fn set_limits(daily_budget: Int, site_limit: Int) -> Reply {
 }
 
 pub fn ask_for_list() -> Reply { keeper().post("/today", "") }
+
+pub fn sign_up(name: Str) -> TestClient {
+  as_user(name).with_login(anonymous().post("/join", "name={name}&password={name}+password", :form))
+}
+
+pub fn report_proof(site: Str, text: Str) -> Reply {
+  keeper().put("/proofs/{site}", json.object().put("text", text).finish())
+}
+
+// Returns the member's code for the site.
+pub fn claim_site(member: TestClient, site: Str) -> Text {
+  member.put("/claims/{site}", "").text_at("code")
+}

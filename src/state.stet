@@ -31,6 +31,20 @@ pub PageIndexes is store.Indexes<Address, Page> {
   }
 }
 
+// A member's claim to own a site.
+pub data Claim { code: Text, is_verified: Bool = false }
+
+// by member, by site
+pub data ClaimIndexes { member: store.Index<Text>, verified: store.Index<Text> }
+
+pub ClaimIndexes is store.Indexes<(Text, Text), Claim> {
+  fn add_keys(edit self, key: (Text, Text), stored: Claim) {
+    (site, member) = key
+    @member.add(member)
+    if stored.is_verified { @verified.add(site) }
+  }
+}
+
 pub type State {
   pub limits: Limits = limits.initial,
   pub pages: store.Table<Address, Page, store.InMemory, PageIndexes> = store.Table(),
@@ -38,6 +52,9 @@ pub type State {
 
   // Each page's position on a day's list, by day, site and url.
   pub visits: store.Table<(Int, Text, Text), Int> = store.Table(),
+
+  // By site and member.
+  pub claims: store.Table<(Text, Text), Claim, store.InMemory, ClaimIndexes> = store.Table(),
 }
 
 pub State is store.Tables
@@ -53,10 +70,17 @@ pub fn State.site_limit(self, name: Str) -> SiteLimit {
 
 pub fn State.is_listed(self, at: Address, day: Day) -> Bool { @visits.has((day, at.site, at.url)) }
 
+// The library calls this as the member who has left.
+pub fn State.remove_member(edit self, edit tx: Tx, _member_id: Str) {
+  for key in @claims.all_with_key(it => it.member, tx.user_id).keys() { @claims.remove(key) }
+}
+
 pub State is saved_state.Stored {
+  keeps_members = true
+
   fn rules(before: State, after: State, edit tx: Tx) {
     // A new table won't compile until it's listed here.
-    State { limits: _, pages, sites, visits } = after
+    State { limits: _, pages, sites, visits, claims } = after
 
     is_untouched = after.limits == before.limits
       and pages.all_changes(before.pages, (_, _, _) => false)
@@ -85,6 +109,21 @@ pub State is saved_state.Stored {
     })
 
     tx.guard_rule("a day's list stays within its limits, and only grows", within_limits)
+
+    only_own_claims = tx.role >= keeper_role
+      or claims.all_changes(before.claims, ((_, member), old_claim, new_claim) => {
+        gains_verification = new_claim?.is_verified == true and old_claim?.is_verified != true
+        member == tx.user_id and not gains_verification
+      })
+
+    tx.guard_rule("a member changes only their own claims, and can't verify one", only_own_claims)
+
+    has_few_claims = claims.count_by(it => it.member, tx.user_id) <= 100
+    tx.guard_rule(
+      "a member claims at most 100 sites",
+      has_few_claims,
+      message: "You have claimed too many sites.",
+    )
   }
 }
 

@@ -65,3 +65,18 @@ test "a day's list stays within its limits, and only grows" {
   expect is_allowed(keeper_role, state => state.visits.remove((-1, home.site, "0")))
   expect not is_allowed(keeper_role, state => state.visits.remove((0, home.site, "0")))
 }
+
+test "a member changes only their own claims, and can't verify one" {
+  (waiting, verified) = (Claim { code: "c" }, Claim { code: "c", is_verified: true })
+  expect is_allowed(0, state => state.claims.put((home.site, "ann"), waiting))
+  expect not is_allowed(0, state => state.claims.put((home.site, "bo"), waiting))
+  expect not is_allowed(0, state => state.claims.put((home.site, "ann"), verified))
+  expect is_allowed(keeper_role, state => state.claims.put((home.site, "bo"), verified))
+}
+
+test "a member claims at most 100 sites" {
+  count = each(100, 101)
+  expect (count == 100) == is_allowed(0, state => {
+    for i in 0..count { state.claims.put(("site{i}", "ann"), Claim { code: "c" }) }
+  })
+}
