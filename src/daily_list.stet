@@ -7,7 +7,7 @@ import server/verbs { Verbs }
 import ./address { Address }
 import ./calendar { Day, date_of, day_of }
 import ./planner
-import ./ration
+import ./ration { count_on }
 import ./state { database, State }
 
 pub fn add_routes(edit router: http.Router<Text>) { router.write("POST /today", show_today) }
@@ -30,6 +30,18 @@ fn show_today(caller: Staff<Text>, request: Request) -> Response {
 
 // Fills any room that's left on today's list, and returns the pages on it that still need a visit.
 pub fn hand_out(edit state: State, today: Day) -> List<Address> {
+  claim result.size <= state.limits.daily_budget
+  claim every at in result { count_on(result, at.site) <= state.site_limit(at.site) }
+
+  claim every at in result {
+    state.pages.row(at) is some(page)
+      and if page.last_visit is some(last) {
+        today - last >= state.pace(at.site).days_between_visits
+      } else {
+        true
+      }
+  }
+
   // Yesterday's is kept in case the clock is set back past midnight.
   _ = state.visits.remove_range(:before(today - 1))
 
@@ -43,7 +55,7 @@ pub fn hand_out(edit state: State, today: Day) -> List<Address> {
     listed.push(at)
   }
 
-  // A limit may have been lowered since these were listed.
+  // A limit may have been lowered, or an owner may have asked for less, since these were listed.
   admit(
     state,
     taken: listed.filter(at => not needs_visit(state, at, today)),
@@ -52,13 +64,22 @@ pub fn hand_out(edit state: State, today: Day) -> List<Address> {
 }
 
 fn needs_visit(state: State, at: Address, today: Day) -> Bool {
-  state.pages.get(at) is some(page) and page.is_first_visit_on(today)
+  state.pages.get(at) is some(page) and page.may_visit(today, state.pace(at.site))
 }
 
 fn admit(state: State, taken: [Address], wanted: [Address]) -> List<Address> {
+  claim result.is_empty() or taken.size + result.size <= state.limits.daily_budget
+  claim every at in result {
+    count_on(taken, at.site) + count_on(result, at.site) <= state.site_limit(at.site)
+  }
+
+  claim every at in result { wanted.has(at) }
+
   var site_limits = Map<Text, Size>()
   for at in wanted {
-    _ = site_limits.get_or_insert_by(at.site, () => state.site_limit(at.site))
+    invariant every site, limit in site_limits { limit == state.site_limit(site) }
+
+    if not site_limits.has(at.site) { site_limits[at.site] = state.site_limit(at.site) }
   }
 
   ration.admit(taken, wanted, state.limits.daily_budget, site_limits)

@@ -9,3 +9,23 @@ pub data Limits { daily_budget: Budget, site_limit: SiteLimit }
 pub Limits is Json
 
 pub const initial = Limits { daily_budget: 200, site_limit: 10 }
+
+pub type DaysBetweenVisits = Int where 1 <= it <= 365
+pub type PagesPerDay = Int where 1 <= it <= 1_000
+
+// The most that an owner wants of the crawler. `days_between_visits` is for each page. The defaults
+// ask for nothing.
+pub data Pace { days_between_visits: DaysBetweenVisits = 1, pages_per_day: PagesPerDay = 1_000 }
+pub Pace is Json
+
+pub fn slowest(paces: [Pace]) -> Pace {
+  claim every pace in paces {
+    result.days_between_visits >= pace.days_between_visits
+      and result.pages_per_day <= pace.pages_per_day
+  }
+
+  Pace {
+    days_between_visits: paces.map(pace => pace.days_between_visits).max() else 1,
+    pages_per_day: paces.map(pace => pace.pages_per_day).min() else 1_000,
+  }
+}

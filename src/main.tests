@@ -271,12 +271,59 @@ test "a member is an owner while the site shows their code" with scenarios {
   })
 }
 
+const pace_path = "/claims/ann.example/pace"
+
+test "an owner slows the visits, for as long as they're verified" with scenarios {
+  with_server(() => {
+    _ = add_pages([home, lost])
+    (ann, slow) = (sign_up("ann"), `{"days_between_visits":30,"pages_per_day":1}`)
+    expect ann.put(pace_path, slow).status() == 404
+    code = claim_site(ann, "ann.example")
+    expect ann.put(pace_path, slow).status() == 403
+    expect urls_in(ask_for_list()) == [home, lost]
+
+    _ = report_proof("ann.example", code)
+    expect ann.put(pace_path, slow).status() == 200
+    expect urls_in(ask_for_list()) == [home]
+    _ = report("changed", [home])
+    expect get_page(home).text_at("due") == "2027-03-31"
+    expect get_page(home).int_at("interval_days") == 3
+
+    // Neither a retry nor a witness may come sooner.
+    pass_days(1)
+    _ = report("failed", urls_in(ask_for_list()))
+    pass_days(20)
+    expect urls_in(ask_for_list()).is_empty()
+
+    _ = report_proof("ann.example", "")
+    expect urls_in(ask_for_list()) == [home, lost]
+  })
+}
+
+test "the slowest owner has their way, and none can speed the visits up" with scenarios {
+  with_server(() => {
+    _ = add_pages([home])
+    (ann, bo) = (sign_up("ann"), sign_up("bo"))
+    codes = [claim_site(ann, "ann.example"), claim_site(bo, "ann.example")]
+    _ = report_proof("ann.example", codes.join("\n"))
+    expect ann.put(pace_path, `{"pages_per_day":0}`).status() == 400
+    _ = ann.put(pace_path, `{"days_between_visits":5,"pages_per_day":500}`)
+    _ = bo.put(pace_path, `{"pages_per_day":2}`)
+    site = keeper().get("/sites/ann.example")
+    expect site.int_at("pages_per_day") == 2 and site.int_at("days_between_visits") == 5
+
+    _ = bo.put(pace_path, "\{}")
+    expect keeper().get("/sites/ann.example").int_at("pages_per_day") == 10
+  })
+}
+
 // A customer is one owner with one site.
 fn set_up_customer(name: Str) -> Customer {
   (owner, site) = (sign_up(name), "{name}.example")
   urls = List.filled_by(4, i => "https://{site}/{i}")
   _ = add_pages(urls)
   _ = report_proof(site, claim_site(owner, site))
+  _ = owner.put("/claims/{site}/pace", `{"days_between_visits":2,"pages_per_day":3}`)
   _ = ask_for_list()
   _ = report("changed", urls[..1])
   _ = report("failed", urls[1..2])

@@ -4,6 +4,7 @@ import error
 import json { Json }
 import server/http { Request, Response, SignedIn, Staff }
 import server/verbs { Verbs }
+import ./limits { Pace }
 import ./paging { Paging }
 import ./state { Claim, database, State }
 
@@ -11,13 +12,17 @@ pub fn add_routes(edit router: http.Router<Text>) {
   router.read("GET /claims", list_own_claims)
   router.write("PUT /claims/:host", claim_site)
   router.write("DELETE /claims/:host", withdraw_claim)
+
+  // allow(mass-assignment): an owner is meant to set the whole of their pace.
+  router.write("PUT /claims/:host/pace", set_pace)
+
   router.read("GET /proofs", list_proofs)
   router.write("PUT /proofs/:host", record_proof)
 }
 
 fn proof_url(site: Str) -> Text { "https://{site}/.well-known/freshness-keeper.txt" }
 
-data ClaimView is Json { site: Text, code: Text, publish_at: Text, is_verified: Bool }
+data ClaimView is Json { site: Text, code: Text, publish_at: Text, is_verified: Bool, pace: Pace }
 data ClaimViews is Json { claims: List<ClaimView> }
 
 fn view(site: Str, stored: Claim) -> ClaimView {
@@ -26,6 +31,7 @@ fn view(site: Str, stored: Claim) -> ClaimView {
     code: stored.code,
     publish_at: proof_url(site),
     is_verified: stored.is_verified,
+    pace: stored.pace,
   }
 }
 
@@ -53,6 +59,17 @@ fn withdraw_claim(caller: SignedIn<Text>, request: Request, host: Str) -> Respon
     _ = error.found(state.claims.get((site, tx.user_id)))
     state.claims.remove((site, tx.user_id))
     http.empty(204)
+  })
+}
+
+fn set_pace(caller: SignedIn<Text>, request: Request, host: Str, pace: Pace) -> Response {
+  site = host.lower_ascii()
+  database.write(request, caller, (state, tx) => {
+    var stored = error.found(state.claims.get((site, tx.user_id)))
+    if not stored.is_verified { fail error.forbidden(code: "not_verified") }
+    stored.pace = pace
+    state.claims.put((site, tx.user_id), stored)
+    http.json_of(200, view(site, stored))
   })
 }
 

@@ -1,6 +1,7 @@
 // What's known about one page, and when to visit it next.
 import server/store
 import ./calendar { Day }
+import ./limits { Pace }
 import ./site { Site }
 import ./trouble { Trouble }
 
@@ -87,6 +88,15 @@ pub fn Page.has_moved_to(self, url: Str) -> Bool { @moved_to is some(target) and
 // today, or already failed.
 pub fn Page.is_first_visit_on(self, today: Day) -> Bool {
   if @last_visit is some(last) { last < today } else { true }
+}
+
+pub fn Page.may_visit(self, today: Day, pace: Pace) -> Bool {
+  if @last_visit is some(last) { today - last >= pace.days_between_visits } else { true }
+}
+
+// `due` is put off if the owner asked for longer between visits.
+pub fn Page.due_at(self, pace: Pace) -> Int {
+  if @last_visit is some(last) { max(@due, last + pace.days_between_visits) } else { @due }
 }
 
 pub fn Page.failed_days(self) -> Int { @trouble?.streak.days else 0 }

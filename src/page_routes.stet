@@ -99,7 +99,7 @@ fn show_page(_: Staff<Text>, request: Request, wanted: Wanted) -> PageView {
       since: date_of(page.since),
       moved_to: page.moved_to,
       interval_days: page.interval,
-      due: date_of(page.due),
+      due: date_of(page.due_at(state.pace(at.site))),
       last_answer: page.last_answer.map(day => date_of(day)),
       failed_days: page.failed_days(),
       strikes: page.trouble?.strikes else 0,

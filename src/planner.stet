@@ -37,13 +37,15 @@ fn propose_for_site(state: State, name: Str, site: Site, today: Day) -> List<Pro
 fn due_pages(state: State, name: Str, today: Day) -> List<Proposal> {
   listed = state.visits.count_under((today, name))
   room = state.site_limit(name) - listed
+  pace = state.pace(name)
   var proposals = List<Proposal>()
   for row in state.pages.all_by(it => it.due).under(name).through((name, today)) {
     if proposals.size >= room { break }
     (at, page) = (row.key(), row.value())
-    if page.is_first_visit_on(today) and not state.is_listed(at, today) {
+    due = page.due_at(pace)
+    if due <= today and not state.is_listed(at, today) {
       is_failing = page.failed_days() > 0 and not page.is_retired()
-      proposals.push(Proposal { at, turn: listed + proposals.size, due: page.due, is_failing })
+      proposals.push(Proposal { at, turn: listed + proposals.size, due, is_failing })
     }
   }
 
@@ -71,8 +73,9 @@ fn add_witness(edit proposals: List<Proposal>, state: State, site: Site, today: 
 
 // Returns the page that's likeliest to answer, of those that may be visited today.
 fn healthiest(state: State, name: Str, today: Day) -> (Address, Page)? {
+  pace = state.pace(name)
   for row in state.pages.all_by(it => it.health).under(name) {
-    if row.value().is_first_visit_on(today) { return (row.key(), row.value()) }
+    if row.value().may_visit(today, pace) { return (row.key(), row.value()) }
   }
 
   none

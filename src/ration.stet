@@ -1,7 +1,7 @@
 // The one place that decides whether there's room for a visit.
 import ./address { Address }
 
-spec fn count_on(visits: [Address], site: Str) -> Int { visits.count(at => at.site == site) }
+pub spec fn count_on(visits: [Address], site: Str) -> Int { visits.count(at => at.site == site) }
 
 // Returns those of `wanted` that there's room for beside `taken`, preferring the earlier ones.
 // `site_limits` has an entry for each site in `wanted`.

@@ -2,8 +2,8 @@
 import random
 import ./catalog { Report, Visited }
 import ./daily_list
-import ./limits { Budget, Limits, SiteLimit }
-import ./state { State }
+import ./limits { Budget, Limits, Pace, SiteLimit }
+import ./state { Claim, State }
 
 data Season { visits: List<(Int, Text)> = [], first_retired: Map<Text, Int> = Map() }
 
@@ -81,6 +81,18 @@ test "a vanished site's pages expire after half a year, and return if it does" {
   expect season.first_retired.size == page_count
   expect season.first_retired.values().all(day => 180 <= day <= 240)
   expect state.retired().is_empty()
+}
+
+test "an owner's pace is kept through an outage, and a dead page still expires" {
+  var state = site_with(3, 9, 9)
+  pace = Pace { days_between_visits: 20, pages_per_day: each(1, 2) }
+  state.claims.insert(("a", "ann"), Claim { code: "c", is_verified: true, pace })
+  season = crawl(edit state, 730, (day, url) => not (50 <= day < 150) and url != "https://a/1")
+  expect season.first_retired.keys() == ["https://a/1"]
+  for i, (day, url) in season.visits {
+    expect season.visits_between(day, day) <= pace.pages_per_day
+    expect season.visits[..i].all(((earlier, other)) => other != url or day - earlier >= 20)
+  }
 }
 
 test "a large site doesn't crowd out the small ones" {

@@ -35,6 +35,7 @@ data SiteView {
   silent_days: Int,
   pages: Int,
   pages_per_day: Int,
+  days_between_visits: Int,
 }
 
 SiteView is Json { writes_null = true }
@@ -48,6 +49,7 @@ fn view(state: State, name: Str) -> SiteView {
     silent_days: site.silence?.streak.days else 0,
     pages: state.pages.all_by(it => it.due).under(name).count(),
     pages_per_day: state.site_limit(name),
+    days_between_visits: state.pace(name).days_between_visits,
   }
 }
 

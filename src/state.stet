@@ -3,7 +3,7 @@ import server/saved_state { Tx }
 import server/store
 import ./address { Address }
 import ./calendar { Day, day_of }
-import ./limits { Limits, SiteLimit }
+import ./limits { Limits, Pace, SiteLimit }
 import ./page { Page }
 import ./site { Site }
 
@@ -31,8 +31,8 @@ pub PageIndexes is store.Indexes<Address, Page> {
   }
 }
 
-// A member's claim to own a site.
-pub data Claim { code: Text, is_verified: Bool = false }
+// A member's claim to own a site. Its `pace` applies only while it's verified.
+pub data Claim { code: Text, is_verified: Bool = false, pace: Pace = Pace {} }
 
 // by member, by site
 pub data ClaimIndexes { member: store.Index<Text>, verified: store.Index<Text> }
@@ -64,8 +64,17 @@ pub const database = saved_state.Database<State>.new()
 // For a name that came from a stored page.
 pub fn State.site(self, name: Str) -> Site { @sites.get(name) else panic("every page has a site") }
 
+// What the site's verified owners have asked for between them.
+pub fn State.pace(self, name: Str) -> Pace {
+  limits.slowest(@claims.all_with_key(it => it.verified, name).map(row => row.value().pace))
+}
+
 pub fn State.site_limit(self, name: Str) -> SiteLimit {
-  @site(name).own_limit else @limits.site_limit
+  // An owner can lower the keeper's limit, and never raise it.
+  claim result <= (@site(name).own_limit else @limits.site_limit)
+  claim result <= @pace(name).pages_per_day
+
+  min(@site(name).own_limit else @limits.site_limit, @pace(name).pages_per_day)
 }
 
 pub fn State.is_listed(self, at: Address, day: Day) -> Bool { @visits.has((day, at.site, at.url)) }
