@@ -6,6 +6,7 @@ import server/http { Request, Response, Staff }
 import server/verbs { Verbs }
 import ./address { Address }
 import ./calendar { Day, date_of, day_of }
+import ./limits
 import ./planner
 import ./ration { count_on }
 import ./state { database, State }
@@ -16,9 +17,14 @@ data ListedPage { url: Text, site: Text }
 data Today is Json { date: time.Date, daily_budget: Int, handed_out: Int, pages: List<ListedPage> }
 
 fn show_today(caller: Staff<Text>, request: Request) -> Response {
+  // Planning looks at every site, which is too long for a change. `hand_out` checks each page
+  // again.
+  now = Clock.now()
+  proposed = database.read(request, state => planner.propose(state, day_of(now)))
   database.write(request, caller, (state, tx) => {
     today = day_of(tx.now)
-    pages = hand_out(edit state, today).map(at => ListedPage { url: at.url, site: at.site })
+    pages =
+      hand_out(edit state, proposed, today).map(at => ListedPage { url: at.url, site: at.site })
     http.json_of(200, Today {
       date: date_of(today),
       daily_budget: state.limits.daily_budget,
@@ -28,8 +34,9 @@ fn show_today(caller: Staff<Text>, request: Request) -> Response {
   })
 }
 
-// Fills any room that's left on today's list, and returns the pages on it that still need a visit.
-pub fn hand_out(edit state: State, today: Day) -> List<Address> {
+// Adds those of `proposed` that today's list has room for, and returns the pages on it that still
+// need a visit.
+pub fn hand_out(edit state: State, proposed: [Address], today: Day) -> List<Address> {
   claim result.size <= state.limits.daily_budget
   claim every at in result { count_on(result, at.site) <= state.site_limit(at.site) }
 
@@ -42,15 +49,17 @@ pub fn hand_out(edit state: State, today: Day) -> List<Address> {
       }
   }
 
-  // Yesterday's is kept in case the clock is set back past midnight.
-  _ = state.visits.remove_range(:before(today - 1))
+  // Yesterday's is kept in case the clock is set back past midnight. Removing one full list at
+  // a time keeps up, and keeps the change small.
+  _ = state.visits.remove_range(:before(today - 1), limit: limits.max_budget)
 
   var listed = state.visits.all()
     .under(today)
     .to_list()
     .sorted_by(((_, position)) => position)
     .map((((_, site, url), _)) => Address { site, url })
-  for at in admit(state, listed, planner.propose(state, today)) {
+  wanted = proposed.filter(at => needs_visit(state, at, today) and not state.is_listed(at, today))
+  for at in admit(state, listed, wanted) {
     state.visits.insert((today, at.site, at.url), listed.size)
     listed.push(at)
   }

@@ -21,7 +21,10 @@ fn State.fail_on(edit self, names: Str, today: Day) {
 }
 
 fn State.list(edit self, today: Day) -> Text {
-  hand_out(edit self, today).map(at => "{at.site}{at.url.cut_last('/').1 else ""}").join(" ")
+  proposed = planner.propose(self, today)
+  hand_out(edit self, proposed, today)
+    .map(at => "{at.site}{at.url.cut_last('/').1 else ""}")
+    .join(" ")
 }
 
 fn with_pages(names: Str, daily_budget: limits.Budget, site_limit: limits.SiteLimit) -> State {
@@ -78,6 +81,15 @@ test "a lowered limit applies at once, and frees no room" {
   expect state.list(0) == "a1 b1"
   state.limits.daily_budget = 2
   expect state.list(0) == "a1"
+}
+
+test "a plan that's out of date adds nothing that's listed, visited or removed" {
+  var state = with_pages("a1 b1 c1 d1", 9, 9)
+  stale = planner.propose(state, 0)
+  _ = hand_out(edit state, stale[..1], 0)
+  state.answer("b1", 0)
+  state.pages.remove(stale[2])
+  expect hand_out(edit state, stale, 0) == [stale[0], stale[3]] and state.visits.size() == 2
 }
 
 test "old lists are dropped" {

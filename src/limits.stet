@@ -1,7 +1,9 @@
 // How many pages may be visited in a day. A limit of 0 pauses the visits.
 import json { Json }
 
-pub type Budget = Int where 0 <= it <= 10_000
+pub const max_budget = 10_000
+
+pub type Budget = Int where 0 <= it <= max_budget
 pub type SiteLimit = Int where 0 <= it <= 1_000
 
 // `site_limit` is for each site that the keeper hasn't given a limit of its own.

@@ -9,43 +9,57 @@ import ./state { State }
 // The sites take turns. Within a turn, the page that has waited longest goes first.
 data Proposal { at: Address, turn: Int, due: Int, is_failing: Bool = false }
 
-// Returns pages that aren't on today's list yet, with the most deserving first.
+// Returns enough pages to fill today's list, with the most deserving first.
 pub fn propose(state: State, today: Day) -> List<Address> {
+  room = state.limits.daily_budget - state.visits.count_under(today)
+  if room <= 0 { return [] }
+
   var proposals = List<Proposal>()
   for row in state.sites.all() {
     proposals.append(propose_for_site(state, row.key(), row.value(), today))
+
+    // This keeps the memory in proportion to the budget, and not to the index.
+    if proposals.size > 2 * room { keep_best(edit proposals, room) }
   }
 
-  proposals.sort_by(proposal => (proposal.turn, proposal.due))
+  keep_best(edit proposals, room)
   proposals.map(proposal => proposal.at)
 }
 
+fn keep_best(edit proposals: List<Proposal>, count: Int) {
+  proposals.sort_by(proposal => (proposal.turn, proposal.due))
+  proposals.truncate(count)
+}
+
 fn propose_for_site(state: State, name: Str, site: Site, today: Day) -> List<Proposal> {
+  listed = state.visits.count_under((today, name))
+  room = state.site_limit(name) - listed
+  if room <= 0 { return [] }
+
   // A sleeping site gets just one visit now and then, to see if it's back.
   if site.next_probe() is some(due)
       and state.pages.all_by(it => it.health).under(name).count() > 0 {
-    if due > today or state.visits.count_under((today, name)) > 0 { return [] }
+    if due > today or listed > 0 { return [] }
     (at, _) = healthiest(state, name, today) else return []
     return [Proposal { at, turn: 0, due }]
   }
 
-  var proposals = due_pages(state, name, today)
+  var proposals = due_pages(state, name, today, first_turn: listed, count: room)
   if site.last_answer != today { add_witness(edit proposals, state, site, today) }
+  proposals.truncate(room)
   proposals
 }
 
-fn due_pages(state: State, name: Str, today: Day) -> List<Proposal> {
-  listed = state.visits.count_under((today, name))
-  room = state.site_limit(name) - listed
+fn due_pages(state: State, name: Str, today: Day, first_turn: Int, count: Int) -> List<Proposal> {
   pace = state.pace(name)
   var proposals = List<Proposal>()
   for row in state.pages.all_by(it => it.due).under(name).through((name, today)) {
-    if proposals.size >= room { break }
+    if proposals.size >= count { break }
     (at, page) = (row.key(), row.value())
     due = page.due_at(pace)
     if due <= today and not state.is_listed(at, today) {
       is_failing = page.failed_days() > 0 and not page.is_retired()
-      proposals.push(Proposal { at, turn: listed + proposals.size, due, is_failing })
+      proposals.push(Proposal { at, turn: first_turn + proposals.size, due, is_failing })
     }
   }
 

@@ -3,6 +3,7 @@ import random
 import ./catalog { Report, Visited }
 import ./daily_list
 import ./limits { Budget, Limits, Pace, SiteLimit }
+import ./planner
 import ./state { Claim, State }
 
 data Season { visits: List<(Int, Text)> = [], first_retired: Map<Text, Int> = Map() }
@@ -24,7 +25,8 @@ fn State.retired(self) -> List<Text> { @pages.all_by(it => it.retired).keys().ma
 fn crawl(edit state: State, days: Int, answers: fn(Int, Str) -> Bool) -> Season {
   var season = Season {}
   for day in 0..days {
-    for at in daily_list.hand_out(edit state, day) {
+    proposed = planner.propose(state, day)
+    for at in daily_list.hand_out(edit state, proposed, day) {
       visited = Visited { url: at.url }
       report: Report = if answers(day, at.url) { :unchanged(visited) } else { :failed(visited) }
       catalog.record(edit state, report, day)

@@ -1,0 +1,82 @@
+#!/usr/bin/env python3
+"""Runs the built server on a large index, with the largest requests, and kills it midway."""
+import collections, json, os, subprocess, time, urllib.request
+
+TOKEN = "a-long-token-for-the-script"
+PAGES = int(os.environ.get("PAGES", 100_000))
+BUDGET, BATCH, LONGEST_URL = 10_000, 1_000, 2_000
+slowest = collections.defaultdict(float)
+
+
+def start(data):
+    settings = {**os.environ, "KEEPER_TOKENS": f"keeper:{TOKEN}", "DATA": data}
+    server = subprocess.Popen([os.environ["PROGRAM"]], env=settings, stdout=subprocess.PIPE)
+    assert server.stdout.readline(), "the server didn't start"
+    return server
+
+
+def call(method, path, body=None):
+    headers = {"Authorization": f"Bearer {TOKEN}", "Content-Type": "application/json"}
+    data = None if body is None else json.dumps(body).encode()
+    request = urllib.request.Request(os.environ["URL"] + path, data, headers, method=method)
+    began = time.monotonic()
+    with urllib.request.urlopen(request, timeout=60) as reply:
+        answer = json.load(reply)
+    route = f"{method} {path.partition('?')[0]}"
+    slowest[route] = max(slowest[route], time.monotonic() - began)
+    return answer
+
+
+def send_batches(path, field, items):
+    for at in range(0, len(items), BATCH):
+        assert call("POST", path, {field: items[at:at + BATCH]})["refused"] == []
+
+
+def count_retired():
+    count, cursor = 0, ""
+    while cursor is not None:
+        part = call("GET", f"/retired?from={cursor}")
+        count, cursor = count + len(part["pages"]), part["next"]
+    return count
+
+
+def crawl(site_count):
+    """Adds the pages, of which a whole day's are as long as can be, and does one day's work."""
+    urls = [f"https://site{i % site_count}.example/posts/{i}/" for i in range(PAGES - BATCH)]
+    urls[:BUDGET] = [url.ljust(LONGEST_URL, "a") for url in urls[:BUDGET]]
+    server = start(f"data{site_count}")
+    try:
+        call("PUT", "/limits", {"daily_budget": BUDGET, "site_limit": 1_000})
+        send_batches("/pages", "urls", urls)
+        today = call("POST", "/today")
+        listed = [page["url"] for page in today["pages"]]
+        per_site = collections.Counter(page["site"] for page in today["pages"])
+        assert len(set(listed)) == len(listed) == BUDGET
+        assert set(per_site.values()) == {max(BUDGET // site_count, 1)}
+
+        # With few sites, the first of these moves turns hundreds of failures into strikes.
+        moved, failed, left = listed[:BATCH], listed[BATCH:-5], listed[-5:]
+        send_batches("/reports", "reports", [{"url": url, "outcome": "failed"} for url in failed])
+        send_batches("/reports", "reports", [
+            {"url": url, "outcome": "moved", "to": f"https://site0.example/{i}/".ljust(LONGEST_URL, "b")}
+            for i, url in enumerate(moved)
+        ])
+
+        server.kill()
+        server.wait()
+        server = start(f"data{site_count}")
+        assert count_retired() == BATCH
+        again = call("POST", "/today")
+        if again["date"] == today["date"]:  # The real clock may pass midnight.
+            assert [page["url"] for page in again["pages"]] == left
+
+        server.terminate()
+        assert server.wait(30) == 0
+    finally:
+        server.kill()
+
+
+for site_count in (10, 100, PAGES):
+    crawl(site_count)
+    print(f"{site_count} sites:", {route: round(took, 2) for route, took in slowest.items()})
+    slowest.clear()
