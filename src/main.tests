@@ -359,3 +359,22 @@ test "owners are kept apart, and away from the keeper's routes" with scenarios {
 test "no sequence of requests breaks a rule" (seed: request_search.Seed) with scenarios {
   request_search.run(with_server, seed, set_up_customer)
 }
+
+test "whatever fails, an acknowledged report is kept, and its retries count once" with scenarios {
+  with_server(() => {
+    _ = add_pages([home, lost])
+    replies = simulate(() => tasks.map_index(2, _ => {
+      _ = report("failed", [lost])
+      report("changed", [home])
+    }))
+
+    if replies.any(reply => reply.end is :status(200)) {
+      expect get_page(home).int_at("interval_days") == 3
+    }
+
+    _ = report("failed", [lost])
+    _ = report("changed", [home])
+    expect get_page(home).int_at("interval_days") == 3
+    expect get_page(lost).int_at("failed_days") == 1 and get_page(lost).int_at("strikes") == 1
+  })
+}

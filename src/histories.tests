@@ -1,0 +1,95 @@
+// This plays random histories, with reports that nobody asked for and a clock that jumps both ways,
+// and checks the spec's promises against a diary of its own.
+import random
+import server/saved_state
+import ./address { Address }
+import ./catalog { Moved, Report, Visited }
+import ./daily_list
+import ./limits { Limits }
+import ./planner
+import ./state { keeper_role, State }
+
+data Diary {
+  failed_on: Map<Text, Set<Int>> = Map(),  // by url, since its last answer
+  moved: Set<Text> = Set(),
+  handed_out: Map<Int, Set<Address>> = Map(),  // by day
+}
+
+fn pick_url(edit rng: random.Rng) -> Text { "https://site{rng.below(2)}/{rng.below(3)}" }
+
+fn send_report(edit state: State, edit diary: Diary, edit rng: random.Rng, today: Int) {
+  url = pick_url(edit rng)
+  at = address.parse(url) else panic("it's a web address")
+  interval_before = state.pages.get(at)?.interval else return
+
+  // Some pages mostly fail, so that they get as far as expiring.
+  report: Report = match rng.below(if url.ends_with("/0") { 4 } else { 40 }) {
+    0 => :changed(Visited { url })
+    1 => :unchanged(Visited { url })
+    2 => :moved(Moved { url, to: pick_url(edit rng) })
+    else => :failed(Visited { url })
+  }
+
+  catalog.record(edit state, report, today) catch :bad_target { return }
+  if report is :failed(_) { return diary.failed_on.get_or_insert(url, Set()).add(today) }
+
+  diary.failed_on[url] = Set()
+  if report is :moved(_) { diary.moved.add(url) } else { _ = diary.moved.swap_remove(url) }
+  if report is :changed(_) {
+    expect state.pages.get(at) is some(page) and page.interval <= interval_before
+  }
+}
+
+fn ask_for_list(edit state: State, edit diary: Diary, today: Int) {
+  proposed = planner.propose(state, today)
+  list = daily_list.hand_out(edit state, proposed, today)
+  expect Set.of(list).size == list.size
+
+  edit all_day = diary.handed_out.get_or_insert(today, Set())
+  all_day.extend(list)
+  expect all_day.size <= 3
+  for at in list { expect all_day.count(other => other.site == at.site) <= 2 }
+}
+
+// Returns how many pages are expired.
+fn check_pages(state: State, diary: Diary) -> Int {
+  retired = state.pages.all_by(it => it.retired).keys()
+  for (at, page) in state.pages.all().to_list() {
+    is_expired = page.standing is :expired
+    if is_expired {
+      expect diary.failed_on.get(at.url) is some(days) and days.size >= 5
+    }
+
+    expect retired.has(at) == (is_expired or diary.moved.has(at.url))
+  }
+
+  state.pages.all().values().count(page => page.standing is :expired)
+}
+
+// Returns whether any page expired.
+fn play(seed: u64) -> Bool {
+  var state = State { limits: Limits { daily_budget: 3, site_limit: 2 } }
+  var rng = random.new(seed), diary = Diary {}, latest = 100, has_expired = false
+  for _ in 0..300 {
+    latest += [0, 0, 0, 1, 1, 9, 40][rng.below(7)]
+    today = if rng.below(10) == 0 { latest - 1 } else { latest }
+
+    before = copy state
+    match rng.below(4) {
+      0 => _ = catalog.add(edit state, pick_url(edit rng), today)
+      1 => ask_for_list(edit state, edit diary, today)
+      else => for _ in 0..4 { send_report(edit state, edit diary, edit rng, today) }
+    }
+
+    var tx = saved_state.fake_tx("keeper", Moment.epoch() + 24h * today, keeper_role)
+    saved_state.run_rules(before, state, edit tx)
+    expect tx.broken_rule is none
+    if check_pages(state, diary) > 0 { has_expired = true }
+  }
+
+  has_expired
+}
+
+test "no history breaks a promise" (seed: u64) { _ = play(seed) }
+
+test "those histories get as far as an expiry" { expect play(1) and play(2) }
