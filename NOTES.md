@@ -18,3 +18,33 @@
 6. Only I, and a site's verified owners, can change how often it's visited. An owner can only slow
    it down.
 7. The index is told to stop showing exactly the pages that have expired or moved.
+
+## Other rules
+- A day begins at midnight UTC, by the server's clock. A report is dated when it arrives, and may be
+  about any known page, listed or not.
+- A page's second failure in a day is ignored, and so is one after it answered that day. A second
+  change in a day doesn't halve its interval again.
+- If the clock is set back, a page that was visited on a later date waits for that date.
+- A listed page uses up that day's room even if it's never reported on. It then stays at the front
+  of its site's queue, so a page that the crawler won't fetch should be reported failed, or deleted.
+- Asking for the list again fills any room that's left. A lowered limit shortens what's still to
+  visit, and a limit of 0 pauses the visits.
+- Retries, witnesses, probes and rechecks all count toward the limits, and keep to an owner's pace.
+  Reading owners' files doesn't count.
+- A witness shares the failing page's turn, so a site may get two pages before another gets one.
+- Where a page and its witness can't be visited on one day, an answer from the site between two
+  failures is a *hint*. Four make the page doubtful, and twelve expire it. Hints start again whenever
+  a failing page of that site recovers.
+- A stretch in which nobody checked adds at most 30 days to how long a page or a site has been
+  failing.
+- `failed` has no reasons, so a site whose every page is a 404 is treated as asleep too.
+- A move adds its target, on any site, with the old page's interval, and due at once. A target
+  that's already known keeps its own record, and gets another visit if it's retired. A move to the
+  page's own address is refused.
+- An address is http or https, of up to 2,000 bytes, with no user name. Its fragment, usual port and
+  dot segments are dropped, and its host is put in lower case. A non-ASCII host has to be in punycode.
+- Deleting a page also takes it off the retired list. Its site, with its limit and claims, stays.
+- Anyone may join, up to 100,000 members, and claim up to 100 of the known sites.
+- An owner may ask for up to 365 days between a page's visits, and as few as one page a day. A field
+  that's left out asks for nothing. With several owners the slowest request wins, and one applies
+  only while its owner is verified.
