@@ -116,3 +116,13 @@ test "a sleeping site gets one probe, of a page that hasn't failed" {
   state.answer("a5", 3)
   expect state.list(3) == "a1 a2 a3 a4"
 }
+
+test "a sleeping site isn't probed on a day that it has pages listed already" {
+  var state = with_pages("a1 a2 a3", 9, 9)
+  state.fail_on("a1 a2 a3", 0)
+  expect state.list(1) == "a1"
+
+  // The new page is now the likeliest to answer, but the probe is still out.
+  state.add("a4", 1)
+  expect state.list(1) == "a1"
+}
