@@ -28,7 +28,7 @@ fn show_today(caller: Staff<Text>, request: Request) -> Response {
     http.json_of(200, Today {
       date: date_of(today),
       daily_budget: state.limits.daily_budget,
-      handed_out: state.visits.count_under(today),
+      handed_out: state.visits.count_under(today) + (state.dropped.get(today) else 0),
       pages,
     })
   })
@@ -49,9 +49,8 @@ pub fn hand_out(edit state: State, proposed: [Address], today: Day) -> List<Addr
       }
   }
 
-  // Yesterday's is kept in case the clock is set back past midnight. Removing one full list at
-  // a time keeps up, and keeps the change small.
-  _ = state.visits.remove_range(:before(today - 1), limit: limits.max_budget)
+  drop_old_lists(edit state, today)
+  if state.is_closed(today) { return [] }
 
   var listed = state.visits.all()
     .under(today)
@@ -70,6 +69,16 @@ pub fn hand_out(edit state: State, proposed: [Address], today: Day) -> List<Addr
     taken: listed.filter(at => not needs_visit(state, at, today)),
     wanted: listed.filter(at => needs_visit(state, at, today)),
   )
+}
+
+// Yesterday's is kept in case the clock is set back past midnight. Removing one full list at a time
+// keeps up, and keeps the change small.
+fn drop_old_lists(edit state: State, today: Day) {
+  for visit in state.visits.all().before(today - 1).limit(limits.max_budget).keys() {
+    (day, _, _) = visit
+    state.dropped.put(day, (state.dropped.get(day) else 0) + 1)
+    state.visits.remove(visit)
+  }
 }
 
 fn needs_visit(state: State, at: Address, today: Day) -> Bool {

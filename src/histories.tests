@@ -72,7 +72,7 @@ fn play(seed: u64) -> Bool {
   var rng = random.new(seed), diary = Diary {}, latest = 100, has_expired = false
   for _ in 0..300 {
     latest += [0, 0, 0, 1, 1, 9, 40][rng.below(7)]
-    today = if rng.below(10) == 0 { latest - 1 } else { latest }
+    today = if rng.below(5) == 0 { latest - [1, 1, 1, 2, 9, 40][rng.below(6)] } else { latest }
 
     before = copy state
     match rng.below(4) {

@@ -227,6 +227,25 @@ test "a day's list outlasts a crash, and the next day has a new one" with scenar
   })
 }
 
+test "a day whose list was dropped gets no new one if the clock is set back to it" with scenarios {
+  with_server(() => {
+    _ = set_limits(2, 2)
+    _ = add_pages(List.filled_by(8, i => "https://site{i}.example/"))
+    expect report("unchanged", urls_in(ask_for_list())).int_at("recorded") == 2
+    pass_days(2)
+    expect report("unchanged", urls_in(ask_for_list())).int_at("recorded") == 2
+
+    kill()
+    start([])
+    pass_days(-2)
+    expect ask_for_list().body == `{"date":"2027-03-01","daily_budget":2,"handed_out":2,"pages":[]}`
+
+    // The day that the clock skipped still has all of its room.
+    pass_days(1)
+    expect urls_in(ask_for_list()).size == 2
+  })
+}
+
 test "whatever fails, crawlers that work at once get no more than the budget between them"
     with scenarios {
   with_server(() => {

@@ -53,6 +53,10 @@ pub type State {
   // Each page's position on a day's list, by day, site and url.
   pub visits: store.Table<(Int, Text, Text), Int> = store.Table(),
 
+  // By day, how many of its visits have been dropped. What such a day's sites were given is no
+  // longer known, so it's closed for good, in case the clock is set back to it.
+  pub dropped: store.Table<Int, Int> = store.Table(),
+
   // By site and member.
   pub claims: store.Table<(Text, Text), Claim, store.InMemory, ClaimIndexes> = store.Table(),
 }
@@ -79,6 +83,8 @@ pub fn State.site_limit(self, name: Str) -> SiteLimit {
 
 pub fn State.is_listed(self, at: Address, day: Day) -> Bool { @visits.has((day, at.site, at.url)) }
 
+pub fn State.is_closed(self, day: Int) -> Bool { @dropped.has(day) }
+
 // The library calls this as the member who has left.
 pub fn State.remove_member(edit self, edit tx: Tx, _member_id: Str) {
   for key in @claims.all_with_key(it => it.member, tx.user_id).keys() { @claims.remove(key) }
@@ -89,7 +95,7 @@ pub State is saved_state.Stored {
 
   fn rules(before: State, after: State, edit tx: Tx) {
     // A new table won't compile until it's listed here.
-    State { limits: _, pages, sites, visits, claims } = after
+    State { limits: _, pages, sites, visits, dropped, claims } = after
 
     is_untouched = after.limits == before.limits
       and pages.all_changes(before.pages, (_, _, _) => false)
@@ -112,12 +118,19 @@ pub State is saved_state.Stored {
     tx.guard_rule("a page gains one failed day a day, and expires only on such a day", is_earned)
 
     within_limits = visits.all_changes(before.visits, ((day, name, _), _, position) => {
-      if position is none { return day < today }
-      visits.count_under(day) <= after.limits.daily_budget
+      if position is none { return day < today and after.is_closed(day) }
+      not before.is_closed(day)
+        and visits.count_under(day) <= after.limits.daily_budget
         and visits.count_under((day, name)) <= after.site_limit(name)
     })
 
-    tx.guard_rule("a day's list stays within its limits, and only grows", within_limits)
+    tx.guard_rule(
+      "a day's list stays within its limits, and only grows until it's closed",
+      within_limits,
+    )
+
+    stays_closed = dropped.all_changes(before.dropped, (day, _, _) => after.is_closed(day))
+    tx.guard_rule("a closed day stays closed", stays_closed)
 
     only_own_claims = tx.role >= keeper_role
       or claims.all_changes(before.claims, ((_, member), old_claim, new_claim) => {

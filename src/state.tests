@@ -8,6 +8,7 @@ fn is_allowed(role: Int, make_edit: fn(edit State)) -> Bool {
   before.sites.insert(home.site, Site())
   before.pages.insert(home, Page(0))
   for day in [-1, 0] { before.list(day, 1) }
+  before.dropped.insert(-2, 1)
   var after = copy before, tx = saved_state.fake_tx("ann", Moment.epoch(), role)
   make_edit(edit after)
   saved_state.run_rules(before, after, edit tx)
@@ -54,7 +55,12 @@ fn State.list(edit self, day: Day, count: Int) {
   for i in 0..count { @visits.put((day, home.site, "{i}"), i) }
 }
 
-test "a day's list stays within its limits, and only grows" {
+fn State.close(edit self, day: Day) {
+  @visits.remove((day, home.site, "0"))
+  @dropped.put(day, 1)
+}
+
+test "a day's list stays within its limits, and only grows until it's closed" {
   expect is_allowed(keeper_role, state => state.list(0, 10))
   expect not is_allowed(keeper_role, state => state.list(0, 11))
   expect not is_allowed(keeper_role, state => {
@@ -62,8 +68,15 @@ test "a day's list stays within its limits, and only grows" {
     state.list(0, 5)
   })
 
-  expect is_allowed(keeper_role, state => state.visits.remove((-1, home.site, "0")))
-  expect not is_allowed(keeper_role, state => state.visits.remove((0, home.site, "0")))
+  expect is_allowed(keeper_role, state => state.close(-1))
+  expect not is_allowed(keeper_role, state => state.close(0))
+  expect not is_allowed(keeper_role, state => state.visits.remove((-1, home.site, "0")))
+  expect not is_allowed(keeper_role, state => state.list(-2, 1))
+}
+
+test "a closed day stays closed" {
+  expect is_allowed(keeper_role, state => state.dropped.put(-2, 2))
+  expect not is_allowed(keeper_role, state => state.dropped.remove(-2))
 }
 
 test "a member changes only their own claims, and can't verify one" {
