@@ -38,15 +38,11 @@ fn show_today(caller: Staff<Text>, request: Request) -> Response {
 // need a visit.
 pub fn hand_out(edit state: State, proposed: [Address], today: Day) -> List<Address> {
   claim result.size <= state.limits.daily_budget
-  claim every at in result { count_on(result, at.site) <= state.site_limit(at.site) }
+  claim every at in result { state.allows_pages(at.site, count_on(result, at.site)) }
 
   claim every at in result {
     state.pages.row(at) is some(page)
-      and if page.last_visit is some(last) {
-        today - last >= state.pace(at.site).days_between_visits
-      } else {
-        true
-      }
+      and if page.last_visit is some(last) { state.allows_gap(at.site, today - last) } else { true }
   }
 
   drop_old_lists(edit state, today)
@@ -88,7 +84,7 @@ fn needs_visit(state: State, at: Address, today: Day) -> Bool {
 fn admit(state: State, taken: [Address], wanted: [Address]) -> List<Address> {
   claim result.is_empty() or taken.size + result.size <= state.limits.daily_budget
   claim every at in result {
-    count_on(taken, at.site) + count_on(result, at.site) <= state.site_limit(at.site)
+    state.allows_pages(at.site, count_on(taken, at.site) + count_on(result, at.site))
   }
 
   claim every at in result { wanted.has(at) }

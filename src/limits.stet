@@ -26,6 +26,11 @@ pub fn slowest(paces: [Pace]) -> Pace {
       and result.pages_per_day <= pace.pages_per_day
   }
 
+  claim result.days_between_visits == 1
+    or any pace in paces { pace.days_between_visits == result.days_between_visits }
+  claim result.pages_per_day == 1_000
+    or any pace in paces { pace.pages_per_day == result.pages_per_day }
+
   Pace {
     days_between_visits: paces.map(pace => pace.days_between_visits).max() else 1,
     pages_per_day: paces.map(pace => pace.pages_per_day).min() else 1_000,

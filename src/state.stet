@@ -68,15 +68,54 @@ pub const database = saved_state.Database<State>.new()
 // For a name that came from a stored page.
 pub fn State.site(self, name: Str) -> Site { @sites.get(name) else panic("every page has a site") }
 
+// What this member has asked for, or none if they aren't a verified owner of the site.
+pub spec fn State.owners_pace(self, name: Str, member: Str) -> Pace? {
+  stored = try @claims.row((name, member))
+  if stored.is_verified { stored.pace } else { none }
+}
+
+// Whether the keeper and every verified owner allow the site this many pages in a day.
+pub spec fn State.allows_pages(self, name: Str, count: Int) -> Bool {
+  count <= (@sites.row(name)?.own_limit else @limits.site_limit) and every member: Text {
+    if @owners_pace(name, member) is some(asked) { count <= asked.pages_per_day }
+  }
+}
+
+// Whether every verified owner allows two visits to a page that are this many days apart.
+pub spec fn State.allows_gap(self, name: Str, days: Int) -> Bool {
+  days >= 1 and every member: Text {
+    if @owners_pace(name, member) is some(asked) { days >= asked.days_between_visits }
+  }
+}
+
 // What the site's verified owners have asked for between them.
 pub fn State.pace(self, name: Str) -> Pace {
-  limits.slowest(@claims.all_with_key(it => it.verified, name).map(row => row.value().pace))
+  claim every member: Text {
+    if @owners_pace(name, member) is some(asked) {
+      result.days_between_visits >= asked.days_between_visits
+        and result.pages_per_day <= asked.pages_per_day
+    }
+  }
+
+  // Nobody else can slow the visits.
+  claim result.days_between_visits == 1 or any member: Text {
+    @owners_pace(name, member)?.days_between_visits == result.days_between_visits
+  }
+
+  claim result.pages_per_day == 1_000 or any member: Text {
+    @owners_pace(name, member)?.pages_per_day == result.pages_per_day
+  }
+
+  limits.slowest(@claims.all_with_key(it => it.verified, name).values().map(stored => stored.pace))
 }
 
 pub fn State.site_limit(self, name: Str) -> SiteLimit {
   // An owner can lower the keeper's limit, and never raise it.
   claim result <= (@site(name).own_limit else @limits.site_limit)
   claim result <= @pace(name).pages_per_day
+
+  // It's the most that they all allow.
+  claim @allows_pages(name, result) and not @allows_pages(name, result + 1)
 
   min(@site(name).own_limit else @limits.site_limit, @pace(name).pages_per_day)
 }
