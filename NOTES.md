@@ -25,8 +25,8 @@
 - A page's second failure in a day is ignored, and so is one after it answered that day. A second
   change in a day doesn't halve its interval again.
 - If the clock is set back, a page that was visited on a later date waits for that date.
-- Asking for a list drops those from before yesterday, and closes their days. If the clock is then set
-  back to a closed day, the list is empty until the day is over.
+- Asking for a list drops the oldest one from before yesterday, and closes its day. If the clock is
+  then set back to a closed day, the list is empty until that day is over.
 - A listed page uses up that day's room even if it's never reported on. It then stays at the front
   of its site's queue, so a page that the crawler won't fetch should be reported failed, or deleted.
 - Asking for the list again fills any room that's left. A lowered limit shortens what's still to

@@ -6,7 +6,6 @@ import server/http { Request, Response, Staff }
 import server/verbs { Verbs }
 import ./address { Address }
 import ./calendar { Day, date_of, day_of }
-import ./limits
 import ./planner
 import ./ration { count_on }
 import ./state { database, State }
@@ -45,21 +44,29 @@ pub fn hand_out(edit state: State, proposed: [Address], today: Day) -> List<Addr
       and if page.last_visit is some(last) { state.allows_gap(at.site, today - last) } else { true }
   }
 
-  drop_old_lists(edit state, today)
-  if state.is_closed(today) { return [] }
-
-  var listed = state.visits.all()
-    .under(today)
-    .to_list()
-    .sorted_by(((_, position)) => position)
-    .map((((_, site, url), _)) => Address { site, url })
-  wanted = proposed.filter(at => needs_visit(state, at, today) and not state.is_listed(at, today))
-  for at in admit(state, listed, wanted) {
-    state.visits.insert((today, at.site, at.url), listed.size)
-    listed.push(at)
+  // These make the limits hold of a whole day. No reply goes beyond the saved list, which grows
+  // only within the limits, and loses nothing until its day is closed for good.
+  claim every at in result { state.is_listed(at, today) }
+  claim if (old state).is_closed(today) { result.is_empty() }
+  claim every day: Int {
+    if (old state).is_closed(day) { state.is_closed(day) }
   }
 
+  claim every visit: Visit {
+    is_kept(old state, state, visit)
+      or is_added_within_limits(old state, state, visit, today)
+      or is_dropped(state, visit, today)
+  }
+
+  claim state.is_closed(today) or every at in proposed { is_settled(state, at, today) }
+  claim identical(state, State { ..old state, visits: state.visits, dropped: state.dropped })
+
+  drop_oldest_list(edit state, today)
+  if state.is_closed(today) { return [] }
+  extend_list(edit state, proposed, today)
+
   // A limit may have been lowered, or an owner may have asked for less, since these were listed.
+  listed = saved_list(state, today)
   admit(
     state,
     taken: listed.filter(at => not needs_visit(state, at, today)),
@@ -67,14 +74,97 @@ pub fn hand_out(edit state: State, proposed: [Address], today: Day) -> List<Addr
   )
 }
 
-// Yesterday's is kept in case the clock is set back past midnight. Removing one full list at a time
+// A key of `State.visits`, which is a day, a site and a url.
+type Visit = (Int, Text, Text)
+
+spec fn list_size(state: State, day: Day) -> Int { state.visits.count_in(:under(day)) }
+
+spec fn site_share(state: State, day: Day, site: Str) -> Int {
+  state.visits.count_in(:under((day, site)))
+}
+
+spec fn is_kept(before: State, after: State, visit: Visit) -> Bool {
+  identical(after.visits.row(visit), before.visits.row(visit))
+}
+
+spec fn is_added_within_limits(before: State, after: State, visit: Visit, today: Day) -> Bool {
+  (day, site, _) = visit
+  day == today
+    and not before.is_closed(today)
+    and after.visits.has(visit)
+    and not before.visits.has(visit)
+    and list_size(after, today) <= after.limits.daily_budget
+    and after.allows_pages(site, site_share(after, today, site))
+}
+
+spec fn is_dropped(after: State, visit: Visit, today: Day) -> Bool {
+  (day, _, _) = visit
+  day < today - 1 and after.is_closed(day) and not after.visits.has(visit)
+}
+
+// Whether the page is on the day's list, or has been deleted, or there's a limit that keeps it off.
+spec fn is_settled(state: State, at: Address, today: Day) -> Bool {
+  page = state.pages.row(at) else return true
+  state.is_listed(at, today)
+    or (page.last_visit is some(last) and not state.allows_gap(at.site, today - last))
+    or list_size(state, today) >= state.limits.daily_budget
+    or not state.allows_pages(at.site, site_share(state, today, at.site) + 1)
+}
+
+// Yesterday's is kept in case the clock is set back past midnight. Removing one list at a time
 // keeps up, and keeps the change small.
-fn drop_old_lists(edit state: State, today: Day) {
-  for visit in state.visits.all().before(today - 1).limit(limits.max_budget).keys() {
-    (day, _, _) = visit
-    state.dropped.put(day, (state.dropped.get(day) else 0) + 1)
-    state.visits.remove(visit)
+fn drop_oldest_list(edit state: State, today: Day) {
+  claim identical(state, State { ..old state, visits: state.visits, dropped: state.dropped })
+  claim every visit: Visit {
+    is_kept(old state, state, visit) or is_dropped(state, visit, today)
   }
+
+  claim every day: Int {
+    if (old state).is_closed(day) { state.is_closed(day) }
+  }
+
+  (oldest, _, _) = state.visits.all().limit(1).keys().first() else return
+  if oldest >= today - 1 { return }
+  state.dropped.put(oldest, state.visits.count_under(oldest))
+  _ = state.visits.remove_range(:under(oldest))
+}
+
+fn extend_list(edit state: State, proposed: [Address], today: Day) {
+  proved require not state.is_closed(today)
+  claim only_adds_visits(old state, state, today)
+  claim every at in proposed { is_settled(state, at, today) }
+
+  for done, at in proposed {
+    invariant only_adds_visits(old state, state, today)
+    invariant every earlier in proposed[..done] { is_settled(state, earlier, today) }
+
+    add_if_room(edit state, at, today)
+  }
+}
+
+spec fn only_adds_visits(before: State, after: State, today: Day) -> Bool {
+  identical(after, State { ..before, visits: after.visits }) and every visit: Visit {
+    is_kept(before, after, visit) or is_added_within_limits(before, after, visit, today)
+  }
+}
+
+fn add_if_room(edit state: State, at: Address, today: Day) {
+  claim is_settled(state, at, today)
+
+  if state.is_listed(at, today) or not needs_visit(state, at, today) { return }
+  position = state.visits.count_under(today)
+  if position < state.limits.daily_budget
+      and state.visits.count_under((today, at.site)) < state.site_limit(at.site) {
+    state.visits.insert((today, at.site, at.url), position)
+  }
+}
+
+fn saved_list(state: State, today: Day) -> List<Address> {
+  claim every at in result { state.is_listed(at, today) }
+
+  rows = state.visits.all().under(today).to_list()
+  prove every (visit, _) in rows { visit.0 == today and state.visits.has(visit) }
+  rows.sorted_by(((_, position)) => position).map((((_, site, url), _)) => Address { site, url })
 }
 
 fn needs_visit(state: State, at: Address, today: Day) -> Bool {

@@ -92,6 +92,12 @@ test "a plan that's out of date adds nothing that's listed, visited or removed" 
   expect hand_out(edit state, stale, 0) == [stale[0], stale[3]] and state.visits.size() == 2
 }
 
+test "a page that's proposed twice is listed once" {
+  var state = with_pages("a1", 9, 9)
+  proposed = planner.propose(state, 0)
+  expect hand_out(edit state, proposed + proposed, 0) == proposed
+}
+
 test "old lists are dropped" {
   var state = with_pages("a1", 9, 9)
   for day in 0..5 { _ = state.list(day) }

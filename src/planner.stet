@@ -1,5 +1,5 @@
 // Choosing the pages that deserve a visit today, and their order. This only proposes, and
-// ration.stet decides how many there's room for.
+// daily_list.stet decides how many there's room for.
 import ./address { Address }
 import ./calendar { Day }
 import ./page { Page }

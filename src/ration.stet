@@ -1,4 +1,4 @@
-// The one place that decides whether there's room for a visit.
+// Cutting a list of visits down to what the limits have room for.
 import ./address { Address }
 
 pub spec fn count_on(visits: [Address], site: Str) -> Int { visits.count(at => at.site == site) }

@@ -53,7 +53,7 @@ pub type State {
   // Each page's position on a day's list, by day, site and url.
   pub visits: store.Table<(Int, Text, Text), Int> = store.Table(),
 
-  // By day, how many of its visits have been dropped. What such a day's sites were given is no
+  // By day, the size of each list that has been dropped. What such a day's sites were given is no
   // longer known, so it's closed for good, in case the clock is set back to it.
   pub dropped: store.Table<Int, Int> = store.Table(),
 
@@ -163,13 +163,15 @@ pub State is saved_state.Stored {
         and visits.count_under((day, name)) <= after.site_limit(name)
     })
 
-    tx.guard_rule(
+    kept_within_limits = tx.keeps_rule(
       "a day's list stays within its limits, and only grows until it's closed",
       within_limits,
     )
+    proved require kept_within_limits
 
     stays_closed = dropped.all_changes(before.dropped, (day, _, _) => after.is_closed(day))
-    tx.guard_rule("a closed day stays closed", stays_closed)
+    kept_closed = tx.keeps_rule("a closed day stays closed", stays_closed)
+    proved require kept_closed
 
     only_own_claims = tx.role >= keeper_role
       or claims.all_changes(before.claims, ((_, member), old_claim, new_claim) => {
