@@ -118,6 +118,17 @@ pub fn Page.record_failure(edit self, today: Day, site: Site) {
     or (@failed_days() == old @failed_days() + 1 and (old self).is_first_visit_on(today))
   claim @last_visit is some(last) and last >= today
   claim worsens_in_order(old self, self, today)
+  claim worsens_on_evidence(old self, self, today, site)
+
+  // A dead page on a working site does expire.
+  claim if (old self).is_first_visit_on(today) and not (old self).is_retired() {
+    @failed_days() == old @failed_days() + 1
+      and if site.last_answer == today and site.condition() is :awake {
+        @strikes() == old @strikes() + 1 and is_judged(old self, self, today)
+      } else {
+        true
+      }
+  }
 
   // A site that's asleep loses no pages. Nor does one whose outage hasn't been recognized yet.
   claim if site.condition() is :asleep { @standing == old @standing }
@@ -159,10 +170,42 @@ spec fn worsens_in_order(before: Page, after: Page, today: Day) -> Bool {
   }
 }
 
+spec fn Page.strikes(self) -> Int { @trouble?.strikes else 0 }
+spec fn Page.hints(self) -> Int { @trouble?.hints else 0 }
+
+// Failures during an outage count for nothing, unless the site has vanished. A strike takes an
+// answer from the site on the same day, and a hint takes one then or since the previous failure.
+pub spec fn worsens_on_evidence(before: Page, after: Page, today: Day, site: Site) -> Bool {
+  is_strike = site.last_answer == today and after.trouble?.streak.last == today
+  is_hint = is_strike or not before.has_failed_since(site.last_answer)
+  has_grounds = match after.standing {
+    :doubtful => after.strikes() >= 2 or after.hints() >= 4
+    :expired => after.strikes() >= 5 or after.hints() >= 12
+    :live | :moved => false
+  }
+
+  after.strikes() <= before.strikes() + Int(is_strike)
+    and after.hints() <= before.hints() + Int(is_hint)
+    and (after.standing == before.standing or has_grounds or site.condition() is :vanished)
+}
+
+// Whether the page has got the standing that its strikes call for.
+spec fn is_judged(before: Page, after: Page, today: Day) -> Bool {
+  match before.standing {
+    :live => after.strikes() < 2 or after.standing is :doubtful
+    :doubtful => after.strikes() < 5
+      or (after.trouble?.streak.span else 0) < 30
+      or before.since >= today
+      or after.standing is :expired
+    :expired | :moved => true
+  }
+}
+
 // Weighs today's failure, if there was one. Call this again if the site answers later in the day.
 pub fn Page.judge(edit self, today: Day, site: Site) {
   claim @trouble?.streak == (old @trouble)?.streak and @interval == old @interval
   claim worsens_in_order(old self, self, today)
+  claim worsens_on_evidence(old self, self, today, site)
   claim if site.condition() is :asleep { @standing == old @standing }
 
   edit trouble = @trouble else return

@@ -29,10 +29,18 @@ pub fn Site.new() -> Site { Site {} }
 
 pub fn Site.condition(self) -> Condition {
   claim (result is :vanished) == (@silence is some(silence) and silence.streak.span >= 180)
+  claim (result is :asleep)
+    == (@silence is some(silence) and silence.streak.span < 180 and silence.failures >= 3)
 
   silence = @silence else return :awake
   if silence.streak.span >= days_to_vanish { return :vanished }
   if silence.failures >= failures_to_sleep { :asleep } else { :awake }
+}
+
+pub spec fn Site.silent_failures(self) -> Int { @silence?.failures else 0 }
+
+pub spec fn Site.has_answered_since(self, day: Int) -> Bool {
+  @last_answer is some(last) and last >= day
 }
 
 // Returns the day on which to see if a sleeping site is back, or none if it isn't asleep.
@@ -52,7 +60,11 @@ pub fn Site.record_recovery(edit self, today: Day) { @last_recovery = today }
 
 // Call this at most once a day for each page, so that one page's retries don't look like an outage.
 pub fn Site.record_failure(edit self, today: Day) {
-  claim @last_answer == old @last_answer
+  claim self == Site { ..old self, silence: @silence }
+  claim @silent_failures() == old @silent_failures() + Int(not @has_answered_since(today))
+
+  // Time in which nobody checked brings it at most 30 days nearer to having vanished.
+  claim (@silence?.streak.span else 0) <= ((old @silence)?.streak.span else 0) + 30
 
   if @last_answer is some(last) and last >= today { return }
   if edit @silence is some(silence) {

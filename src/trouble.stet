@@ -14,9 +14,12 @@ type Evidence = no_sign | hint | strike
 pub type Trouble {
   pub readonly streak: Streak,
   pub readonly strikes: Int = 0,
-  hints: Int = 0,
+  pub readonly hints: Int = 0,
   latest: Evidence = :no_sign,
 }
+  // No failed day gives two strikes, or two hints.
+  claim 0 <= @strikes <= @streak.days - Int(@latest is not :strike)
+  claim 0 <= @hints <= @streak.days - Int(@latest is :no_sign)
 
 pub Trouble is store.Row
 pub Trouble is Equal
