@@ -3,6 +3,9 @@ import json { Json }
 import ./address { Address }
 import ./calendar { Day }
 import ./page { Page }
+import ./report_rules {
+  can_be_recorded, is_left_alone, is_reweighed, is_unweighed, page_follows, site_follows,
+}
 import ./site { Site }
 import ./state { State }
 
@@ -29,6 +32,19 @@ pub fn add(edit state: State, url: Str, today: Day) -> Bool {
 
 // If there's a page at this address already, it's kept, and gets another visit if it's retired.
 fn add_or_recheck(edit state: State, at: Address, take new: Page, today: Day) -> Bool {
+  claim identical(state, State { ..old state, pages: state.pages, sites: state.sites })
+  claim state.pages.differs_only_at((old state).pages, at)
+  claim state.pages.row(at) is some(page)
+    and if (old state).pages.row(at) is some(was) {
+      page.is_same_but_for_due(was)
+    } else {
+      page == old new
+    }
+
+  claim every name: Text {
+    identical(state.sites.row(name), (old state).sites.row(name)) or not (old state).sites.has(name)
+  }
+
   if state.pages.update(at, page => page.ask_for_recheck(today)) { return false }
   if not state.sites.has(at.site) { state.sites.insert(at.site, Site()) }
   state.pages.insert(at, new)
@@ -36,6 +52,48 @@ fn add_or_recheck(edit state: State, at: Address, take new: Page, today: Day) ->
 }
 
 pub fn record(edit state: State, report: Report, today: Day) {
+  claim succeeds == can_be_recorded(old state, report)
+  claim if fails { identical(state, old state) }
+  claim identical(state, State { ..old state, pages: state.pages, sites: state.sites })
+  claim if succeeds and address.parse(report.url()) is some(at) {
+    page_follows(old state, state, at, report, today)
+      and site_follows(old state, state, at, report, today)
+  }
+
+  claim if address.parse(report.url()) is some(at) {
+    every other: Address {
+      other == at
+        or is_left_alone(
+          old state,
+          state,
+          other,
+          if report is :failed(_) { none } else { at.site },
+          today,
+        )
+    }
+  }
+
+  claim if address.parse(report.url()) is some(at) {
+    every name: Text {
+      name == at.site
+        or identical(state.sites.row(name), (old state).sites.row(name))
+        or not (old state).sites.has(name)
+    }
+  }
+
+  // Whichever report comes first, a failure is a strike if its site answers that day.
+  claim if succeeds and address.parse(report.url()) is some(at) {
+    if report is :failed(_) {
+      state.sites.row(at.site)?.last_answer != today
+        or not is_unweighed(state, at, today)
+        or is_unweighed(old state, at, today)
+    } else {
+      every other: Address {
+        other.site != at.site or not is_unweighed(state, other, today)
+      }
+    }
+  }
+
   at = address.parse(report.url()) else fail Refusal.bad_url
   var page = state.pages.get(at) else fail Refusal.unknown_page
   var site = state.site(at.site)
@@ -71,8 +129,32 @@ pub fn record(edit state: State, report: Report, today: Day) {
 
 // The site has just answered, so its pages that failed earlier today can't blame an outage.
 fn weigh_todays_failures(edit state: State, name: Str, today: Day) {
+  proved require state.sites.row(name)?.last_answer == today
+  claim identical(state, State { ..old state, pages: state.pages })
+  claim every at: Address {
+    identical(state.pages.row(at), (old state).pages.row(at))
+      or (at.site == name and is_reweighed(old state, state, at, today))
+  }
+
+  claim every at: Address { at.site != name or not is_unweighed(state, at, today) }
+
   site = state.site(name)
-  for at in state.pages.all_with_key(it => it.unweighed, (name, today)).keys() {
+  failed = state.pages.all_with_key(it => it.unweighed, (name, today)).keys()
+  for done, at in failed {
+    invariant identical(state, State { ..old state, pages: state.pages })
+    invariant every other: Address {
+      identical(state.pages.row(other), (old state).pages.row(other))
+        or (other.site == name
+          and is_reweighed(old state, state, other, today)
+          and not is_unweighed(state, other, today))
+    }
+
+    invariant every i in done..failed.size {
+      identical(state.pages.row(failed[i]), (old state).pages.row(failed[i]))
+    }
+
+    invariant every i in 0..done { not is_unweighed(state, failed[i], today) }
+
     _ = state.pages.update(at, page => page.judge(today, site))
   }
 }

@@ -48,7 +48,7 @@ pub fn Page.record_changed(edit self, today: Day) {
   claim @interval <= old @interval
   claim if old @interval > 1 and old @last_change != today { @interval < old @interval }
   claim today < @due <= today + old @interval
-  claim @standing is :live and @failed_days() == 0
+  claim @standing is :live and @failed_days() == 0 and @last_visit == today
 
   // A report that's sent twice in a day is about the same change.
   if @last_change != today { @interval = max(@interval / 2, 1) }
@@ -59,7 +59,7 @@ pub fn Page.record_changed(edit self, today: Day) {
 pub fn Page.record_unchanged(edit self, today: Day) {
   claim @interval >= old @interval
   claim @due == today + @interval
-  claim @standing is :live and @failed_days() == 0
+  claim @standing is :live and @failed_days() == 0 and @last_visit == today
 
   // An early visit doesn't show that the page stays the same for a whole interval.
   if @last_answer is some(last) and today - last >= @interval {
@@ -71,7 +71,7 @@ pub fn Page.record_unchanged(edit self, today: Day) {
 
 pub fn Page.record_moved(edit self, today: Day, to: Str) {
   claim @standing is :moved and @moved_to is some(target) and target == to
-  claim @interval == old @interval and @failed_days() == 0
+  claim @interval == old @interval and @failed_days() == 0 and @last_visit == today
 
   if not @has_moved_to(to) { @since = today }
   @standing = :moved
@@ -154,14 +154,14 @@ pub fn Page.record_failure(edit self, today: Day, site: Site) {
   }
 }
 
-spec fn Page.has_failed_since(self, day: Day?) -> Bool {
+pub spec fn Page.has_failed_since(self, day: Day?) -> Bool {
   trouble = @trouble else return true
   if day is some(answered) { answered <= trouble.streak.last } else { true }
 }
 
 // A page goes from live to doubtful, and on a later day to expired, each time on a day that it
 // fails.
-spec fn worsens_in_order(before: Page, after: Page, today: Day) -> Bool {
+pub spec fn worsens_in_order(before: Page, after: Page, today: Day) -> Bool {
   if after.standing == before.standing { return true }
   after.trouble?.streak.last == today and after.since == today and match after.standing {
     :doubtful => before.standing is :live
@@ -223,9 +223,13 @@ pub fn Page.judge(edit self, today: Day, site: Site) {
 
 // Makes a retired page due, and leaves it retired until it answers.
 pub fn Page.ask_for_recheck(edit self, today: Day) {
-  claim self == Page { ..old self, due: @due }
+  claim @is_same_but_for_due(old self)
 
   if @is_retired() { @due = min(@due, today) }
+}
+
+pub spec fn Page.is_same_but_for_due(self, other: Page) -> Bool {
+  self == Page { ..other, due: @due }
 }
 
 // A retired page may come back, so it's tried after 60 days, 120, 240 and so on.

@@ -1,0 +1,132 @@
+// What one report may do to the stored pages and sites. Only claims use this.
+import ./address { Address }
+import ./calendar { Day }
+import ./catalog { Report }
+import ./page { Page, worsens_in_order, worsens_on_evidence }
+import ./site { Site }
+import ./state { State }
+
+pub spec fn can_be_recorded(state: State, report: Report) -> Bool {
+  at = address.parse(report.url()) else return false
+  :moved(moved) = report else return state.pages.has(at)
+  state.pages.has(at) and address.parse(moved.to) is some(target) and target != at
+}
+
+// The page that the report is about, which is at `at`.
+pub spec fn page_follows(
+  before: State,
+  after: State,
+  at: Address,
+  report: Report,
+  today: Day,
+) -> Bool {
+  was = before.pages.row(at) else return false
+  page = after.pages.row(at) else return false
+  site = after.sites.row(at.site) else return false
+  match report {
+    :changed(_) =>
+      has_answered(page, today) and page.standing is :live and page.interval <= was.interval
+    :unchanged(_) =>
+      has_answered(page, today) and page.standing is :live and page.interval >= was.interval
+    :moved(moved) => has_answered(page, today)
+      and page.standing is :moved
+      and page.interval == was.interval
+      and address.parse(moved.to) is some(target)
+      and page.moved_to == some(target.url)
+      and (after.pages.has(target) or was.has_moved_to(target.url))
+    :failed(_) => page.interval == was.interval
+      and not page.is_first_visit_on(today)
+      and worsens_fairly(was, page, today, site)
+      and if is_counted(was, today) {
+        page.failed_days() == was.failed_days() + 1 and page.trouble?.streak.last == today
+      } else {
+        page.trouble == was.trouble
+      }
+  }
+}
+
+spec fn has_answered(page: Page, today: Day) -> Bool {
+  page.trouble is none and page.last_visit == today
+}
+
+// Whether a failure of this page counts, against it and toward its site's silence.
+spec fn is_counted(page: Page, today: Day) -> Bool {
+  (page.standing is :live or page.standing is :doubtful)
+    and if page.last_visit is some(last) { last < today } else { true }
+}
+
+// That page's site.
+pub spec fn site_follows(
+  before: State,
+  after: State,
+  at: Address,
+  report: Report,
+  today: Day,
+) -> Bool {
+  page = before.pages.row(at) else return false
+  was = before.sites.row(at.site) else return false
+  site = after.sites.row(at.site) else return false
+  if report is not :failed(_) {
+    return site.condition() is :awake
+      and site.last_answer == today
+      and site.own_limit == was.own_limit
+  }
+
+  if not is_counted(page, today) or was.has_answered_since(today) { return site == was }
+  site.silent_failures() == was.silent_failures() + 1
+    and (site.silence?.streak.span else 0) <= (was.silence?.streak.span else 0) + 30
+    and site.last_answer == was.last_answer
+    and site.own_limit == was.own_limit
+}
+
+// Any other page, which is at `at`. `answered` is the site that has just answered, if one has.
+pub spec fn is_left_alone(
+  before: State,
+  after: State,
+  at: Address,
+  answered: Text?,
+  today: Day,
+) -> Bool {
+  page = after.pages.row(at) else return not before.pages.has(at)
+  was = before.pages.row(at) else return page.standing is :live and page.trouble is none
+  keeps_its_record(was, page)
+    and ((page.standing == was.standing and page.since == was.since and page.trouble == was.trouble)
+      or (answered == some(at.site) and is_reweighed(before, after, at, today)))
+}
+
+// A page that failed earlier today may become doubtful or expire when its site answers.
+pub spec fn is_reweighed(before: State, after: State, at: Address, today: Day) -> Bool {
+  was = before.pages.row(at) else return false
+  page = after.pages.row(at) else return false
+  site = after.sites.row(at.site) else return false
+  was.trouble?.streak.last == today
+    and keeps_its_record(was, page)
+    and worsens_fairly(was, page, today, site)
+}
+
+spec fn keeps_its_record(was: Page, page: Page) -> Bool {
+  page.interval == was.interval
+    and page.trouble?.streak == was.trouble?.streak
+    and page.last_visit == was.last_visit
+    and page.moved_to == was.moved_to
+}
+
+// `site` is as the report leaves it.
+spec fn worsens_fairly(was: Page, page: Page, today: Day, site: Site) -> Bool {
+  may_be_down = match site.condition() {
+    :awake => was.has_failed_since(site.last_answer) and site.last_answer != today
+    :asleep => true
+    :vanished => false
+  }
+
+  worsens_in_order(was, page, today)
+    and worsens_on_evidence(was, page, today, site)
+    and (not may_be_down or page.standing == was.standing)
+}
+
+// Whether the page failed today, and that hasn't been counted as a strike.
+pub spec fn is_unweighed(state: State, at: Address, today: Day) -> Bool {
+  page = state.pages.row(at) else return false
+  trouble = page.trouble else return false
+  not page.is_retired() and trouble.streak.last == today and not trouble.is_latest_a_strike()
+}
