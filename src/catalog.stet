@@ -4,7 +4,8 @@ import ./address { Address }
 import ./calendar { Day }
 import ./page { Page }
 import ./report_rules {
-  can_be_recorded, is_left_alone, is_reweighed, is_unweighed, page_follows, site_follows,
+  can_be_recorded, is_left_alone, is_one_days_work, is_reweighed, is_unweighed, page_follows,
+  site_follows,
 }
 import ./site { Site }
 import ./state { State }
@@ -80,6 +81,8 @@ pub fn record(edit state: State, report: Report, today: Day) {
         or not (old state).sites.has(name)
     }
   }
+
+  claim every at: Address { is_one_days_work(old state, state, at, today) }
 
   // Whichever report comes first, a failure is a strike if its site answers that day.
   claim if succeeds and address.parse(report.url()) is some(at) {

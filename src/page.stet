@@ -162,7 +162,7 @@ pub spec fn Page.has_failed_since(self, day: Day?) -> Bool {
 // A page goes from live to doubtful, and on a later day to expired, each time on a day that it
 // fails.
 pub spec fn worsens_in_order(before: Page, after: Page, today: Day) -> Bool {
-  if after.standing == before.standing { return true }
+  if after.standing == before.standing { return after.since == before.since }
   after.trouble?.streak.last == today and after.since == today and match after.standing {
     :doubtful => before.standing is :live
     :expired => before.standing is :doubtful and before.since < today

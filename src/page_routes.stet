@@ -5,11 +5,12 @@ import time
 import server/http { Request, Response, Staff }
 import server/verbs { Verbs }
 import ./address { Address }
-import ./calendar { date_of, day_of }
+import ./calendar { Day, date_of, day_of }
 import ./catalog { Refusal, Report }
 import ./page { Standing }
 import ./paging { Paging }
-import ./state { database }
+import ./report_rules { is_one_days_work }
+import ./state { database, State }
 
 pub fn add_routes(edit router: http.Router<Text>) {
   router.read("GET /page", show_page)
@@ -56,15 +57,26 @@ data Recorded is Json { recorded: Int, refused: List<Refused> }
 // A report has no date of its own, so a crawler can't make one bad day look like five.
 fn record_reports(caller: Staff<Text>, request: Request, batch: Reports) -> Response {
   database.write(request, caller, (state, tx) => {
-    var refused = List<Refused>()
-    for report in batch.reports {
-      catalog.record(edit state, report, day_of(tx.now)) catch reason {
-        refused.push(Refused { url: report.url(), reason })
-      }
-    }
-
+    refused = record_all(edit state, batch.reports, day_of(tx.now))
     http.json_of(200, Recorded { recorded: batch.reports.size - refused.size, refused })
   })
+}
+
+fn record_all(edit state: State, reports: [Report], today: Day) -> List<Refused> {
+  claim identical(state, State { ..old state, pages: state.pages, sites: state.sites })
+  claim every at: Address { is_one_days_work(old state, state, at, today) }
+
+  var refused = List<Refused>()
+  for report in reports {
+    invariant identical(state, State { ..old state, pages: state.pages, sites: state.sites })
+    invariant every at: Address { is_one_days_work(old state, state, at, today) }
+
+    catalog.record(edit state, report, today) catch reason {
+      refused.push(Refused { url: report.url(), reason })
+    }
+  }
+
+  refused
 }
 
 data Wanted is http.Query { url: Text }

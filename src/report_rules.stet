@@ -130,3 +130,25 @@ pub spec fn is_unweighed(state: State, at: Address, today: Day) -> Bool {
   trouble = page.trouble else return false
   not page.is_retired() and trouble.streak.last == today and not trouble.is_latest_a_strike()
 }
+
+// What any number of reports on one day may do to a page between them.
+pub spec fn is_one_days_work(before: State, after: State, at: Address, today: Day) -> Bool {
+  page = after.pages.row(at) else return not before.pages.has(at)
+  was = before.pages.row(at) else Page(today)
+  has_failed_today = page.trouble?.streak.last == today
+  has_new_day = was.is_first_visit_on(today)
+    and has_failed_today
+    and page.failed_days() == was.failed_days() + 1
+  (was.is_first_visit_on(today) or not page.is_first_visit_on(today))
+    and (page.trouble?.streak == was.trouble?.streak
+      or has_new_day
+      or (page.trouble is none and not page.is_first_visit_on(today)))
+    and (not was_doubted_before(page, today) or was_doubted_before(was, today))
+    and (page.standing is not :expired
+      or was.standing is :expired
+      or (was_doubted_before(was, today) and has_failed_today))
+}
+
+spec fn was_doubted_before(page: Page, today: Day) -> Bool {
+  page.standing is :doubtful and page.since < today
+}

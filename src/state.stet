@@ -139,10 +139,11 @@ pub State is saved_state.Stored {
     is_untouched = after.limits == before.limits
       and pages.all_changes(before.pages, (_, _, _) => false)
       and sites.all_changes(before.sites, (_, _, _) => false)
-    tx.guard_rule(
+    kept_keeper_only = tx.keeps_rule(
       "only the keeper changes limits, pages and sites",
       tx.role >= keeper_role or is_untouched,
     )
+    proved require kept_keeper_only
 
     has_site = pages.all_changes(before.pages, (at, _, _) => sites.has(at.site))
       and sites.all_changes(before.sites, (name, _, _) => sites.has(name))
@@ -154,7 +155,9 @@ pub State is saved_state.Stored {
       has_earned_its_failures(old_page else Page(today), page, today)
     })
 
-    tx.guard_rule("a page gains one failed day a day, and expires only on such a day", is_earned)
+    kept_earned =
+      tx.keeps_rule("a page gains one failed day a day, and expires only on such a day", is_earned)
+    proved require kept_earned
 
     within_limits = visits.all_changes(before.visits, ((day, name, _), _, position) => {
       if position is none { return day < today and after.is_closed(day) }
@@ -179,7 +182,9 @@ pub State is saved_state.Stored {
         member == tx.user_id and not gains_verification
       })
 
-    tx.guard_rule("a member changes only their own claims, and can't verify one", only_own_claims)
+    kept_own_claims =
+      tx.keeps_rule("a member changes only their own claims, and can't verify one", only_own_claims)
+    proved require kept_own_claims
 
     has_few_claims = claims.count_by(it => it.member, tx.user_id) <= 100
     tx.guard_rule(
