@@ -195,6 +195,37 @@ test "the retired pages come in parts" with scenarios {
   })
 }
 
+test "the parts of the retired list have each expired or moved page once, and no others"
+    with scenarios {
+  limit = each(1, 2, 1_000)
+  with_server(() => {
+    (doubtful, back, deleted) = ("{home}doubtful", "{home}back", "{home}deleted")
+    (first_moved, last_moved) = ("{home}a", "{home}z")
+    _ = add_pages([home, lost, doubtful, back, deleted, first_moved, last_moved])
+    for round in 0..5 {
+      _ = report("unchanged", [home])
+      _ = report(
+        "failed",
+        if round < 4 { [lost, back, deleted, doubtful] } else { [lost, back, deleted] },
+      )
+      pass_days(8)
+    }
+
+    for url in [last_moved, first_moved] { _ = report_move(url, new_home) }
+    expect retired() == [first_moved, back, deleted, lost, last_moved]
+    _ = report("unchanged", [back])
+    _ = keeper().delete("/page?url={deleted}")
+
+    var part = keeper().get("/retired?limit={limit}"), urls = urls_in(part)
+    while part.json_at("next") != "null" {
+      part = keeper().get("/retired?limit={limit}&from={part.text_at("next")}")
+      urls.append(urls_in(part))
+    }
+
+    expect urls == [first_moved, lost, last_moved]
+  })
+}
+
 test "a site has the usual limit unless it's given its own" with scenarios {
   with_server(() => {
     _ = add_pages([home])

@@ -3,11 +3,12 @@ import error
 import json { Json }
 import time
 import server/http { Request, Response, Staff }
+import server/store
 import server/verbs { Verbs }
 import ./address { Address }
 import ./calendar { Day, date_of, day_of }
 import ./catalog { Refusal, Report }
-import ./page { Standing }
+import ./page { Page, Standing }
 import ./paging { Paging }
 import ./report_rules { is_one_days_work }
 import ./state { database, State }
@@ -134,16 +135,40 @@ RetiredPages is Json { writes_null = true }
 
 // This is the whole of what the index should hide, so a page that has come back is just left out.
 fn list_retired(_: Staff<Text>, request: Request, paging: Paging) -> RetiredPages {
-  database.read(request, state => {
-    found = state.pages.all_by(it => it.retired).page(paging.from, paging.limit, (at, page) => {
-      RetiredPage {
-        url: at.url,
-        standing: page.standing,
-        since: date_of(page.since),
-        moved_to: page.moved_to,
-      }
-    })
+  database.read(request, state => retired_part(state, paging))
+}
 
-    RetiredPages { pages: found.items, next: found.next }
+fn retired_part(state: State, paging: Paging) -> RetiredPages {
+  claim every item in result.pages {
+    any at: Address {
+      at.url == item.url
+        and state.pages.row(at) is some(page)
+        and item.standing == page.standing
+        and item.moved_to == page.moved_to
+    }
+  }
+
+  found = all_retired(state).page(paging.from, paging.limit, (at, page) => {
+    RetiredPage {
+      url: at.url,
+      standing: page.standing,
+      since: date_of(page.since),
+      moved_to: page.moved_to,
+    }
   })
+
+  RetiredPages { pages: found.items, next: found.next }
+}
+
+fn all_retired(state: State) -> store.Iter<Address, Page, store.InMemory, store.ByIndex<Text>> {
+  state.pages.all_by(it => it.retired)
+}
+
+// A proof can't tell which rows are in which part, so this is about the walk that's cut into parts.
+pub proof fn retired_list_is_exact(state: State) {
+  claim every at: Address {
+    all_retired(state).keys().has(at)
+      == (state.pages.row(at) is some(page)
+        and (page.standing is :expired or page.standing is :moved))
+  }
 }
