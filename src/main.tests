@@ -2,6 +2,7 @@ import tasks
 import server/access_test { Customer }
 import server/request_search
 import server/scenarios { anonymous, becomes_true, kill, start }
+import server/two_worlds
 import ./scenes {
   add_pages, ask_for_list, claim_site, get_page, keeper, pass_days, report, report_move,
   report_proof, retired, server_settings, set_limits, sign_up, urls_in,
@@ -364,6 +365,63 @@ test "the slowest owner has their way, and none can speed the visits up" with sc
 
     _ = bo.put(pace_path, "\{}")
     expect keeper().get("/sites/ann.example").int_at("pages_per_day") == 10
+  })
+}
+
+test "a site's file decides only its own claims, and a lapse doesn't lose an owner's pace"
+    with scenarios {
+  with_server(() => {
+    _ = add_pages([home, "https://ann.example.net/"])
+    ann = sign_up("ann")
+    (code, other_code) = (claim_site(ann, "ann.example"), claim_site(ann, "ann.example.net"))
+    _ = report_proof("ann.example.net", other_code)
+    _ = report_proof("ann.example", code)
+    _ = ann.put(pace_path, `{"days_between_visits":30}`)
+    expect keeper().get("/sites/ann.example.net").int_at("days_between_visits") == 1
+
+    for (text, days) in [("", 1), (copy code, 30)] {
+      _ = report_proof("ann.example", text)
+      expect keeper().get("/sites/ann.example").int_at("days_between_visits") == days
+      expect ann.get("/claims").json_at("claims.1.is_verified") == "true"
+    }
+  })
+}
+
+// `two_worlds` finds the other routes' arguments by itself.
+fn try_clearing_limit(outsiders: [scenarios.TestClient]) {
+  for outsider in outsiders { _ = outsider.delete("/sites/ann.example/limit") }
+}
+
+test "other members can't tell what an owner has asked for" with scenarios {
+  set_time_limit(5m)
+  two_worlds.run(with_server, worlds => {
+    _ = add_pages([home])
+    (ann, bo) = (sign_up("ann"), sign_up("bo"))
+    codes = [claim_site(ann, "ann.example"), claim_site(bo, "ann.example")]
+    _ = report_proof("ann.example", codes.join("\n"))
+    _ = worlds.secretly(
+      owner: ann,
+      outsiders: [bo, anonymous()],
+      () => ann.put(pace_path, `{"days_between_visits":30}`),
+    )
+    try_clearing_limit([bo, anonymous()])
+  })
+}
+
+test "other members can't tell which site someone has claimed" with scenarios {
+  set_time_limit(5m)
+  two_worlds.run(with_server, worlds => {
+    _ = add_pages([home, new_home])
+    (ann, bo) = (sign_up("ann"), sign_up("bo"))
+    _ = worlds.secretly_either(
+      owner: ann,
+      outsiders: [bo, anonymous()],
+      () => ann.put("/claims/ann.example", ""),
+      () => ann.put("/claims/ann.test", ""),
+    )
+    _ = bo.put(pace_path, "\{}")
+    _ = claim_site(bo, "ann.example")
+    try_clearing_limit([bo, anonymous()])
   })
 }
 

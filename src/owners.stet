@@ -104,8 +104,31 @@ fn record_proof(caller: Staff<Text>, request: Request, host: Str, file: ProofFil
 }
 
 fn verify_owners(edit state: State, site: Str, codes: Set<Text>) {
-  for (key, stored) in state.claims.all().under(site).to_list() {
+  claim identical(state, State { ..old state, claims: state.claims })
+  claim every key: (Text, Text) {
+    state.claims.row(key)
+      == if key.0 == site { as_read(old state, key, codes) } else { (old state).claims.row(key) }
+  }
+
+  rows = state.claims.all().under(site).to_list()
+  for done, (key, stored) in rows {
+    invariant identical(state, State { ..old state, claims: state.claims })
+    invariant every other: (Text, Text) {
+      state.claims.row(other) == (old state).claims.row(other)
+        or (other.0 == site and state.claims.row(other) == as_read(old state, other, codes))
+    }
+
+    invariant every i in 0..done {
+      state.claims.row(rows[i].0) == as_read(old state, rows[i].0, codes)
+    }
+
     is_verified = codes.has(stored.code)
     if is_verified != stored.is_verified { state.claims.put(key, Claim { ..stored, is_verified }) }
   }
+}
+
+// A claim is verified exactly when its site's file has its code, and is otherwise as it was.
+spec fn as_read(state: State, key: (Text, Text), codes: Set<Text>) -> Claim? {
+  stored = try state.claims.row(key)
+  Claim { ..stored, is_verified: codes.has(stored.code) }
 }
