@@ -74,3 +74,44 @@ test "a retired page's failures say nothing about its site" {
   for day in 41..300 by 30 { state.fail_on("lost", day) }
   expect state.site("a") == before
 }
+
+test "hints start again when a failing page recovers, however it answers" {
+  (recovers_on, has_moved) = (each(6, 7), each(true, false))
+  var state = with_pages("home lost flaky")
+  for day in [0, 2, 4, 6] {
+    if day > 0 { state.answer("home", day - 1) }
+    state.fail_on("lost", day)
+  }
+
+  // A fourth hint would make it doubtful.
+  expect state.page("lost").trouble?.hints == 3
+  state.fail_on("flaky", 6)
+  if has_moved { state.move_away("flaky", recovers_on) } else { state.answer("flaky", recovers_on) }
+  state.fail_on("lost", 8)
+  expect state.page("lost").trouble?.hints == 0 and state.page("lost").standing == :live
+}
+
+test "a strike is one hint, whether or not the site had answered on the days between" {
+  var state = with_pages("home lost")
+  state.fail_on("lost", 0)
+  state.answer("home", 0)
+  expect state.page("lost").trouble?.hints == 1
+
+  state.answer("home", 1)
+  state.fail_on("lost", 2)
+  state.answer("home", 2)
+  expect state.page("lost").trouble?.hints == 2
+}
+
+test "a page that moves again is followed, and one that stays where it moved keeps its date" {
+  var state = with_pages("old")
+  state.move_away("old", 1)
+  state.move_away("old", 61)
+  expect state.page("old").since == 1 and state.page("old").last_answer == 61
+
+  record(edit state, :moved(Moved { url: url_of("old"), to: url_of("new") }), 70)
+  expect state.page("old").since == 70 and state.page("new").due == 70
+
+  for day in [80, 90] { state.answer("old", day) }
+  expect state.page("old").since == 80
+}

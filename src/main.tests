@@ -96,6 +96,20 @@ test "three failures with no answer are an outage, which any answer ends" with s
   })
 }
 
+test "changing a site's limit, or adding a page to it, doesn't end its outage" with scenarios {
+  with_server(() => {
+    urls = List.filled_by(3, i => "{home}{i}")
+    _ = add_pages(urls)
+    _ = report("failed", urls)
+    reply = keeper().put("/sites/ann.example/limit", `{"pages_per_day":2}`)
+    expect reply.text_at("condition") == "asleep"
+
+    _ = add_pages([home])
+    site = keeper().get("/sites/ann.example")
+    expect site.text_at("condition") == "asleep" and site.int_at("pages_per_day") == 2
+  })
+}
+
 const lost = "https://ann.example/lost"
 
 test "a missing page becomes doubtful and then expires, whichever report comes first"

@@ -175,9 +175,14 @@ spec fn Page.hints(self) -> Int { @trouble?.hints else 0 }
 
 // Failures during an outage count for nothing, unless the site has vanished. A strike takes an
 // answer from the site on the same day, and a hint takes one then or since the previous failure.
+// Hints start again once another failing page of the site has recovered.
 pub spec fn worsens_on_evidence(before: Page, after: Page, today: Day, site: Site) -> Bool {
   is_strike = site.last_answer == today and after.trouble?.streak.last == today
   is_hint = is_strike or not before.has_failed_since(site.last_answer)
+  starts_hints_again = after.failed_days() > before.failed_days()
+    and before.trouble is some(trouble)
+    and site.last_recovery is some(day)
+    and day >= trouble.streak.last
   has_grounds = match after.standing {
     :doubtful => after.strikes() >= 2 or after.hints() >= 4
     :expired => after.strikes() >= 5 or after.hints() >= 12
@@ -186,7 +191,10 @@ pub spec fn worsens_on_evidence(before: Page, after: Page, today: Day, site: Sit
 
   after.strikes() <= before.strikes() + Int(is_strike)
     and after.hints() <= before.hints() + Int(is_hint)
-    and (after.standing == before.standing or has_grounds or site.condition() is :vanished)
+    and (not starts_hints_again or after.hints() <= Int(is_strike))
+    and (after.standing == before.standing
+      or has_grounds
+      or (site.condition() is :vanished and after.failed_days() >= 2))
 }
 
 // Whether the page has got the standing that its strikes call for.

@@ -70,12 +70,14 @@ pub spec fn site_follows(
     return site.condition() is :awake
       and site.last_answer == today
       and site.own_limit == was.own_limit
+      and site.last_recovery == if page.trouble is none { was.last_recovery } else { some(today) }
   }
 
   if not is_counted(page, today) or was.has_answered_since(today) { return site == was }
   site.silent_failures() == was.silent_failures() + 1
     and (site.silence?.streak.span else 0) <= (was.silence?.streak.span else 0) + 30
     and site.last_answer == was.last_answer
+    and site.last_recovery == was.last_recovery
     and site.own_limit == was.own_limit
 }
 
