@@ -1,5 +1,6 @@
-import ./catalog { Visited }
-import ./limits { Limits }
+import ./catalog { Moved, Visited }
+import ./limits { Limits, Pace }
+import ./state { Claim }
 
 // A page is written as its site's letter and a number, as in "a1".
 fn url_of(name: Str) -> Text { "https://{name[..1]}/{name[1..]}" }
@@ -18,6 +19,18 @@ fn State.fail_on(edit self, names: Str, today: Day) {
   for name in names.words() {
     catalog.record(edit self, :failed(Visited { url: url_of(name) }), today)
   }
+}
+
+fn State.move(edit self, name: Str, to: Str, today: Day) {
+  catalog.record(edit self, :moved(Moved { url: url_of(name), to: url_of(to) }), today)
+}
+
+fn State.slow_down(edit self, site: Str, days_between_visits: limits.DaysBetweenVisits) {
+  @claims.put((site, "ann"), Claim {
+    code: "c",
+    is_verified: true,
+    pace: Pace { days_between_visits },
+  })
 }
 
 fn State.list(edit self, today: Day) -> Text {
@@ -131,4 +144,72 @@ test "a sleeping site isn't probed on a day that it has pages listed already" {
   // The new page is now the likeliest to answer, but the probe is still out.
   state.add("a4", 1)
   expect state.list(1) == "a1"
+}
+
+test "a sleeping site's probe is of a page that its owner allows" {
+  var state = with_pages("a1 a2 a3 a4 a5", 9, 9)
+  state.slow_down("a", 5)
+  state.fail_on("a1", 0)
+  state.answer("a2", 3)
+  state.fail_on("a3 a4 a5", 4)
+  expect state.list(5) == "a1"
+}
+
+test "a sleeping site with only retired pages still has them rechecked" {
+  var state = with_pages("a1 a2 a3 a4", 9, 9)
+  state.move("a1", "b1", 0)
+  state.fail_on("a2 a3 a4", 1)
+  for name in "a2 a3 a4".words() { state.pages.remove(Address { site: "a", url: url_of(name) }) }
+  expect state.list(59) == "b1" and state.list(60) == "b1 a1"
+}
+
+test "a site's own limit may be above the usual one, and a full site takes no room from it" {
+  var state = with_pages("a1 a2 a3 b1 b2 b3", 4, 2)
+  _ = state.sites.update("b", site => { site.own_limit = 3 })
+  expect state.list(0) == "a1 b1 a2 b2"
+  state.limits.daily_budget = 5
+  expect state.list(0) == "a1 b1 a2 b2 b3"
+}
+
+test "a page that's waiting for its owner's pace takes no room from the rest" {
+  var state = with_pages("a1", 9, 1)
+  state.slow_down("a", 30)
+  state.answer("a1", 0)
+  state.add("a2", 8)
+  expect state.list(8) == "a2"
+}
+
+test "a witness takes up one place, and only within its site's limit" {
+  (budget, limit, list) = each((2, 1, "a2 b1"), (9, 3, "a2 a1 b1 a3"))
+  var state = with_pages("a1", budget, limit)
+  state.fail_on("a1", 0)
+  state.add("a2 a3 b1", 2)
+  expect state.list(2) == list
+}
+
+test "a witness that's listed already leaves the room to its failing page" {
+  var state = with_pages("a1 a2", 1, 9)
+  state.fail_on("a1", 0)
+  expect state.list(1) == "a2"
+  state.limits.daily_budget = 2
+  expect state.list(1) == "a2 a1"
+}
+
+test "no witness is sent once the site has answered that day" {
+  var state = with_pages("a1 a2 a3", 9, 9)
+  state.fail_on("a1", 0)
+  state.answer("a2", 0)
+  state.answer("a3", 1)
+  expect state.list(1) == "a1"
+}
+
+test "an expired page's recheck needs no witness" {
+  var state = with_pages("a1 a2", 9, 9)
+  for day in 0..=40 by 10 {
+    state.answer("a2", day)
+    state.fail_on("a1", day)
+  }
+
+  state.answer("a2", 99)
+  expect state.list(100) == "a1"
 }
