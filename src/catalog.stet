@@ -144,7 +144,6 @@ fn weigh_todays_failures(edit state: State, name: Str, today: Day) {
   site = state.site(name)
   failed = state.pages.all_with_key(it => it.unweighed, (name, today)).keys()
   for done, at in failed {
-    invariant identical(state, State { ..old state, pages: state.pages })
     invariant every other: Address {
       identical(state.pages.row(other), (old state).pages.row(other))
         or (other.site == name

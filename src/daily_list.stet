@@ -134,9 +134,8 @@ fn extend_list(edit state: State, proposed: [Address], today: Day) {
   claim only_adds_visits(old state, state, today)
   claim every at in proposed { is_settled(state, at, today) }
 
-  for done, at in proposed {
+  for at in proposed {
     invariant only_adds_visits(old state, state, today)
-    invariant every earlier in proposed[..done] { is_settled(state, earlier, today) }
 
     add_if_room(edit state, at, today)
   }

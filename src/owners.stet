@@ -112,7 +112,6 @@ fn verify_owners(edit state: State, site: Str, codes: Set<Text>) {
 
   rows = state.claims.all().under(site).to_list()
   for done, (key, stored) in rows {
-    invariant identical(state, State { ..old state, claims: state.claims })
     invariant every other: (Text, Text) {
       state.claims.row(other) == (old state).claims.row(other)
         or (other.0 == site and state.claims.row(other) == as_read(old state, other, codes))

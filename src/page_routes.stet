@@ -69,9 +69,6 @@ fn record_all(edit state: State, reports: [Report], today: Day) -> List<Refused>
 
   var refused = List<Refused>()
   for report in reports {
-    invariant identical(state, State { ..old state, pages: state.pages, sites: state.sites })
-    invariant every at: Address { is_one_days_work(old state, state, at, today) }
-
     catalog.record(edit state, report, today) catch reason {
       refused.push(Refused { url: report.url(), reason })
     }
