@@ -7,6 +7,9 @@
   limit and one outage, and `www.example.org` is a different site from `example.org`.
 - **How many days are "enough", and when has a site vanished?** Here a page needs failures on 5
   days spread over at least 30, and a site has to stay silent through 180 days of visits.
+- **What counts as a visit, for an owner's pace?** Here only one that was reported, of a page that's
+  still stored. So a page that's listed and never reported on comes up again the next day, and one
+  that's deleted and added again is due at once, whatever its owner asked.
 
 ## Rules that must always hold
 1. A day's list never has more pages than the budget, however often I ask for it.

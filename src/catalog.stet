@@ -61,6 +61,7 @@ pub fn record(edit state: State, report: Report, today: Day) {
       and site_follows(old state, state, at, report, today)
   }
 
+  // Other pages and sites are left alone, though a move may add its target.
   claim if address.parse(report.url()) is some(at) {
     every other: Address {
       other == at
@@ -82,6 +83,7 @@ pub fn record(edit state: State, report: Report, today: Day) {
     }
   }
 
+  // This one holds of a whole batch too, which is what `State.rules` sees.
   claim every at: Address { is_one_days_work(old state, state, at, today) }
 
   // Whichever report comes first, a failure is a strike if its site answers that day.
