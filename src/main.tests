@@ -365,6 +365,34 @@ test "an owner slows the visits, for as long as they're verified" with scenarios
   })
 }
 
+test "an owner's pace is kept when a visit's report is lost or refused" with scenarios {
+  is_refused = each(true, false)
+  with_server(() => {
+    _ = add_pages([home])
+    ann = sign_up("ann")
+    _ = report_proof("ann.example", claim_site(ann, "ann.example"))
+    _ = ann.put(pace_path, `{"days_between_visits":30}`)
+    expect urls_in(ask_for_list()) == [home]
+    if is_refused {
+      expect report_move(home, "gemini://ann.example/").int_at("recorded") == 0
+    }
+
+    // It's still to visit today.
+    expect urls_in(ask_for_list()) == [home]
+
+    kill()
+    start([])
+    for days in [1, 28] {
+      pass_days(days)
+      expect urls_in(ask_for_list()).is_empty()
+    }
+
+    expect get_page(home).text_at("due") == "2027-03-31"
+    pass_days(1)
+    expect urls_in(ask_for_list()) == [home]
+  })
+}
+
 test "the slowest owner has their way, and none can speed the visits up" with scenarios {
   with_server(() => {
     _ = add_pages([home])
