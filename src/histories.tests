@@ -5,11 +5,12 @@ import server/saved_state
 import ./address { Address }
 import ./catalog { Moved, Report, Visited }
 import ./daily_list
-import ./limits { Limits }
+import ./limits { DaysBetweenVisits, Limits, Pace }
 import ./planner
-import ./state { keeper_role, State }
+import ./state { Claim, keeper_role, State }
 
 data Diary {
+  gap: DaysBetweenVisits,                  // what site1's owner has asked for
   failed_on: Map<Text, Set<Int>> = Map(),  // by url, since its last answer
   moved: Set<Text> = Set(),
   handed_out: Map<Int, Set<Address>> = Map(),  // by day
@@ -45,6 +46,13 @@ fn ask_for_list(edit state: State, edit diary: Diary, today: Int) {
   list = daily_list.hand_out(edit state, proposed, today)
   expect Set.of(list).size == list.size
 
+  // The crawler may have fetched whatever it was handed, whether or not it said so.
+  for day, earlier in diary.handed_out {
+    if day != today and (today - day).abs() < diary.gap {
+      expect not list.any(at => at.site == "site1" and earlier.has(at))
+    }
+  }
+
   edit all_day = diary.handed_out.get_or_insert(today, Set())
   all_day.extend(list)
   expect all_day.size <= 3
@@ -69,7 +77,10 @@ fn check_pages(state: State, diary: Diary) -> Int {
 // Returns whether any page expired.
 fn play(seed: u64) -> Bool {
   var state = State { limits: Limits { daily_budget: 3, site_limit: 2 } }
-  var rng = random.new(seed), diary = Diary {}, latest = 100, has_expired = false
+  gap: DaysBetweenVisits = [1, 2, 10, 45][Int(seed % 4)]
+  pace = Pace { days_between_visits: gap }
+  state.claims.insert(("site1", "ann"), Claim { code: "c", is_verified: true, pace })
+  var rng = random.new(seed), diary = Diary { gap }, latest = 100, has_expired = false
   for _ in 0..300 {
     latest += [0, 0, 0, 1, 1, 9, 40][rng.below(7)]
     today = if rng.below(5) == 0 { latest - [1, 1, 1, 2, 9, 40][rng.below(6)] } else { latest }
