@@ -7,9 +7,8 @@
   limit and one outage, and `www.example.org` is a different site from `example.org`.
 - **How many days are "enough", and when has a site vanished?** Here a page needs failures on 5
   days spread over at least 30, and a site has to stay silent through 180 days of visits.
-- **What counts as a visit, for an owner's pace?** Here only one that was reported, of a page that's
-  still stored. So a page that's listed and never reported on comes up again the next day, and one
-  that's deleted and added again is due at once, whatever its owner asked.
+- **Should an owner's pace outlast a deleted page?** Here deleting forgets a page, so one that's added
+  again is due at once, whatever its owner asked.
 
 ## Rules that must always hold
 1. A day's list never has more pages than the budget, however often I ask for it.
@@ -30,8 +29,8 @@
 - If the clock is set back, a page that was visited on a later date waits for that date.
 - Asking for a list drops the oldest one from before yesterday, and closes its day. If the clock is
   then set back to a closed day, the list is empty until that day is over.
-- A listed page uses up that day's room even if it's never reported on. It then stays at the front
-  of its site's queue, so a page that the crawler won't fetch should be reported failed, or deleted.
+- A listed page uses up that day's room, and counts as a visit for an owner's pace, even if it's
+  never reported on. It then stays at the front of its site's queue, so a page that the crawler won't fetch should be reported failed, or deleted.
 - Asking for the list again fills any room that's left. A lowered limit shortens what's still to
   visit, and a limit of 0 pauses the visits.
 - Retries, witnesses, probes and rechecks all count toward the limits, and keep to an owner's pace.

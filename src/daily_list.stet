@@ -58,8 +58,14 @@ pub fn hand_out(edit state: State, proposed: [Address], today: Day) -> List<Addr
       or is_dropped(state, visit, today)
   }
 
+  claim every at: Address { keeps_pace(old state, state, at, today) }
   claim state.is_closed(today) or every at in proposed { is_settled(state, at, today) }
-  claim identical(state, State { ..old state, visits: state.visits, dropped: state.dropped })
+  claim identical(state, State {
+    ..old state,
+    pages: state.pages,
+    visits: state.visits,
+    dropped: state.dropped,
+  })
 
   drop_oldest_list(edit state, today)
   if state.is_closed(today) { return [] }
@@ -102,11 +108,33 @@ spec fn is_dropped(after: State, visit: Visit, today: Day) -> Bool {
   day < today - 1 and after.is_closed(day) and not after.visits.has(visit)
 }
 
+// A page joins the list only if its owners allow that after its last listing and its last report,
+// and it then remembers the day. Nothing else about a page changes.
+spec fn keeps_pace(before: State, after: State, at: Address, today: Day) -> Bool {
+  if before.is_listed(at, today) or not after.is_listed(at, today) {
+    return identical(after.pages.row(at), before.pages.row(at))
+  }
+
+  was = before.pages.row(at) else return false
+  page = after.pages.row(at) else return false
+  has_rested(before, at, today) and page.last_listed == today and page.is_same_but_for_listing(was)
+}
+
+spec fn has_rested(state: State, at: Address, today: Day) -> Bool {
+  page = state.pages.row(at) else return false
+  (page.last_listed is none
+      or (page.last_listed is some(listed) and state.allows_gap(at.site, today - listed)))
+    and if page.last_visit is some(visited) {
+      state.allows_gap(at.site, today - visited)
+    } else {
+      true
+    }
+}
+
 // Whether the page is on the day's list, or has been deleted, or there's a limit that keeps it off.
 spec fn is_settled(state: State, at: Address, today: Day) -> Bool {
-  page = state.pages.row(at) else return true
   state.is_listed(at, today)
-    or (page.last_visit is some(last) and not state.allows_gap(at.site, today - last))
+    or not has_rested(state, at, today)
     or list_size(state, today) >= state.limits.daily_budget
     or not state.allows_pages(at.site, site_share(state, today, at.site) + 1)
 }
@@ -142,19 +170,24 @@ fn extend_list(edit state: State, proposed: [Address], today: Day) {
 }
 
 spec fn only_adds_visits(before: State, after: State, today: Day) -> Bool {
-  identical(after, State { ..before, visits: after.visits }) and every visit: Visit {
-    is_kept(before, after, visit) or is_added_within_limits(before, after, visit, today)
-  }
+  identical(after, State { ..before, pages: after.pages, visits: after.visits })
+    and every at: Address { keeps_pace(before, after, at, today) }
+    and every visit: Visit {
+      is_kept(before, after, visit) or is_added_within_limits(before, after, visit, today)
+    }
 }
 
 fn add_if_room(edit state: State, at: Address, today: Day) {
   claim is_settled(state, at, today)
 
-  if state.is_listed(at, today) or not needs_visit(state, at, today) { return }
+  var page = state.pages.get(at) else return
+  if state.is_listed(at, today) or not page.may_list(today, state.pace(at.site)) { return }
   position = state.visits.count_under(today)
   if position < state.limits.daily_budget
       and state.visits.count_under((today, at.site)) < state.site_limit(at.site) {
     state.visits.insert((today, at.site, at.url), position)
+    page.record_listing(today)
+    state.pages.put(at, page)
   }
 }
 

@@ -63,9 +63,8 @@ test "only due pages are listed, and the longest wait goes first" {
   state.answer("b2", 0)
   state.answer("a1", 1)
   state.answer("b1", 2)
-  expect state.list(6) == ""
-  expect state.list(7) == "b2"
-  expect state.list(9) == "b2 a1 b1"
+  (today, list) = each((6, ""), (7, "b2"), (9, "b2 a1 b1"))
+  expect state.list(today) == list
 }
 
 test "asking again gives what's left of the same list" {
@@ -160,7 +159,7 @@ test "a sleeping site with only retired pages still has them rechecked" {
   state.move("a1", "b1", 0)
   state.fail_on("a2 a3 a4", 1)
   for name in "a2 a3 a4".words() { state.pages.remove(Address { site: "a", url: url_of(name) }) }
-  expect state.list(59) == "b1" and state.list(60) == "b1 a1"
+  expect state.list(59) == "b1" and state.list(60) == "a1 b1"
 }
 
 test "a site's own limit may be above the usual one, and a full site takes no room from it" {

@@ -356,7 +356,7 @@ test "an owner slows the visits, for as long as they're verified" with scenarios
 
     // Neither a retry nor a witness may come sooner.
     pass_days(1)
-    _ = report("failed", urls_in(ask_for_list()))
+    _ = report("failed", [lost])
     pass_days(20)
     expect urls_in(ask_for_list()).is_empty()
 

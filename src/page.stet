@@ -25,7 +25,8 @@ pub type Page {
   pub readonly interval: Interval,
   pub readonly due: Int,
   pub readonly trouble: Trouble? = none,
-  pub readonly last_visit: Day? = none,
+  pub readonly last_listed: Day? = none,
+  pub readonly last_visit: Day? = none,  // that was reported
   pub readonly last_answer: Day? = none,
   last_change: Day? = none,
 }
@@ -41,7 +42,17 @@ pub fn Page.new(today: Day) -> Page { Page { since: today, interval: first_inter
 
 // The same page at a new address, which keeps what was learned about how often it changes.
 pub fn Page.successor(self, today: Day) -> Page {
-  Page { since: today, interval: @interval, due: today }
+  Page { since: today, interval: @interval, due: today, last_listed: none }
+}
+
+pub fn Page.record_listing(edit self, today: Day) {
+  claim @last_listed == today and @is_same_but_for_listing(old self)
+
+  @last_listed = today
+}
+
+pub spec fn Page.is_same_but_for_listing(self, other: Page) -> Bool {
+  self == Page { ..other, last_listed: @last_listed }
 }
 
 pub fn Page.record_changed(edit self, today: Day) {
@@ -94,9 +105,19 @@ pub fn Page.may_visit(self, today: Day, pace: Pace) -> Bool {
   if @last_visit is some(last) { today - last >= pace.days_between_visits } else { true }
 }
 
+pub fn Page.may_list(self, today: Day, pace: Pace) -> Bool {
+  if @last_fetch() is some(last) { today - last >= pace.days_between_visits } else { true }
+}
+
+// The last day on which the crawler may have fetched it, since a report can be lost or refused.
+fn Page.last_fetch(self) -> Day? {
+  listed = @last_listed else return @last_visit
+  max(listed, @last_visit else listed)
+}
+
 // `due` is put off if the owner asked for longer between visits.
 pub fn Page.due_at(self, pace: Pace) -> Int {
-  if @last_visit is some(last) { max(@due, last + pace.days_between_visits) } else { @due }
+  if @last_fetch() is some(last) { max(@due, last + pace.days_between_visits) } else { @due }
 }
 
 pub fn Page.failed_days(self) -> Int { @trouble?.streak.days else 0 }

@@ -85,11 +85,13 @@ fn add_witness(edit proposals: List<Proposal>, state: State, site: Site, today: 
   })
 }
 
-// Returns the page that's likeliest to answer, of those that may be visited today.
+// Returns the page that's likeliest to answer, of those that are on today's list or may join it.
 fn healthiest(state: State, name: Str, today: Day) -> (Address, Page)? {
   pace = state.pace(name)
   for row in state.pages.all_by(it => it.health).under(name) {
-    if row.value().may_visit(today, pace) { return (row.key(), row.value()) }
+    (at, page) = (row.key(), row.value())
+    is_pending = state.is_listed(at, today) and page.may_visit(today, pace)
+    if is_pending or page.may_list(today, pace) { return (at, page) }
   }
 
   none

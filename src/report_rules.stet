@@ -109,6 +109,7 @@ pub spec fn is_reweighed(before: State, after: State, at: Address, today: Day) -
 spec fn keeps_its_record(was: Page, page: Page) -> Bool {
   page.interval == was.interval
     and page.trouble?.streak == was.trouble?.streak
+    and page.last_listed == was.last_listed
     and page.last_visit == was.last_visit
     and page.moved_to == was.moved_to
 }
@@ -141,7 +142,8 @@ pub spec fn is_one_days_work(before: State, after: State, at: Address, today: Da
   has_new_day = was.is_first_visit_on(today)
     and has_failed_today
     and page.failed_days() == was.failed_days() + 1
-  (was.is_first_visit_on(today) or not page.is_first_visit_on(today))
+  page.last_listed == was.last_listed
+    and (was.is_first_visit_on(today) or not page.is_first_visit_on(today))
     and (page.trouble?.streak == was.trouble?.streak
       or has_new_day
       or (page.trouble is none and not page.is_first_visit_on(today)))
