@@ -212,3 +212,14 @@ test "an expired page's recheck needs no witness" {
   state.answer("a2", 99)
   expect state.list(100) == "a1"
 }
+
+test "a page that's never reported on doesn't hold up the rest of its site" {
+  var state = with_pages("a1 a2", 9, 1)
+  expect state.list(0) == "a1" and state.list(1) == "a2"
+}
+
+test "a probe that's never reported on doesn't keep its site asleep" {
+  var state = with_pages("a1 a2 a3 a4", 9, 9)
+  state.fail_on("a1 a2 a3", 0)
+  expect List.filled_by(9, i => i + 1).any(day => state.list(day) == "a1")
+}
