@@ -21,12 +21,18 @@ fn site_with(page_count: Int, daily_budget: Budget, site_limit: SiteLimit) -> St
 fn State.retired(self) -> List<Text> { @pages.all_by(it => it.retired).keys().map(at => at.url) }
 
 // `answers` says whether a page can be fetched on a day. No page ever changes, so the healthy ones
-// are seldom due.
-fn crawl(edit state: State, days: Int, answers: fn(Int, Str) -> Bool) -> Season {
+// are seldom due. The crawler never reports on the pages in `skipped`.
+fn crawl(
+  edit state: State,
+  days: Int,
+  answers: fn(Int, Str) -> Bool,
+  skipped: List<Text> = [],
+) -> Season {
   var season = Season {}
   for day in 0..days {
     proposed = planner.propose(state, day)
     for at in daily_list.hand_out(edit state, proposed, day) {
+      if skipped.has(at.url) { continue }
       visited = Visited { url: at.url }
       report: Report = if answers(day, at.url) { :unchanged(visited) } else { :failed(visited) }
       catalog.record(edit state, report, day)
@@ -94,6 +100,23 @@ test "an owner's pace is kept through an outage, and a dead page still expires" 
   for i, (day, url) in season.visits {
     expect season.visits_between(day, day) <= pace.pages_per_day
     expect season.visits[..i].all(((earlier, other)) => other != url or day - earlier >= 20)
+  }
+}
+
+test "whichever pages are never reported on, the rest are still looked after" (
+  is_skipped: [Bool; 6],
+) {
+  (budget, limit) = each((1, 9), (9, 1), (2, 2), (9, 9))
+  var state = site_with(8, budget, limit)
+
+  // Page 6 is dead, page 7 is always reported on, and the site sleeps for a month.
+  skipped = [0, 1, 2, 3, 4, 5].filter(i => is_skipped[i]).map(i => "https://a/{i}")
+  _ = crawl(edit state, 500, (day, url) => not (20 <= day < 50) and url != "https://a/6", skipped)
+  expect state.retired() == ["https://a/6"]
+  for (at, page) in state.pages.all().to_list() {
+    if not skipped.has(at.url) and not page.is_retired() {
+      expect page.failed_days() == 0 and page.due > 490
+    }
   }
 }
 
