@@ -30,7 +30,9 @@
 - Asking for a list drops the oldest one from before yesterday, and closes its day. If the clock is
   then set back to a closed day, the list is empty until that day is over.
 - A listed page uses up that day's room, and counts as a visit for an owner's pace, even if it's
-  never reported on. It then stays at the front of its site's queue, so a page that the crawler won't fetch should be reported failed, or deleted.
+  never reported on. It's then due again the next day, behind the pages that have waited longer. So
+  a page that the crawler won't fetch, or whose move is refused, keeps taking turns until it's
+  reported failed, or deleted.
 - Asking for the list again fills any room that's left. A lowered limit shortens what's still to
   visit, and a limit of 0 pauses the visits.
 - Retries, witnesses, probes and rechecks all count toward the limits, and keep to an owner's pace.

@@ -29,6 +29,9 @@ pub type Page {
   pub readonly last_visit: Day? = none,  // that was reported
   pub readonly last_answer: Day? = none,
   last_change: Day? = none,
+
+  // How many listings in a row got no report, not counting the latest, which still may.
+  pub readonly misses: Int = 0,
 }
   claim (@standing is :moved) == (@moved_to is not none)
   claim if @trouble is some(trouble) { @last_visit is some(last) and last >= trouble.streak.last }
@@ -42,17 +45,18 @@ pub fn Page.new(today: Day) -> Page { Page { since: today, interval: first_inter
 
 // The same page at a new address, which keeps what was learned about how often it changes.
 pub fn Page.successor(self, today: Day) -> Page {
-  Page { since: today, interval: @interval, due: today, last_listed: none }
+  Page { since: today, interval: @interval, due: today, last_listed: none, misses: 0 }
 }
 
 pub fn Page.record_listing(edit self, today: Day) {
   claim @last_listed == today and @is_same_but_for_listing(old self)
 
+  if @last_listed is some(last) and @is_first_visit_on(last) { @misses += 1 }
   @last_listed = today
 }
 
 pub spec fn Page.is_same_but_for_listing(self, other: Page) -> Bool {
-  self == Page { ..other, last_listed: @last_listed }
+  self == Page { ..other, last_listed: @last_listed, misses: @misses }
 }
 
 pub fn Page.record_changed(edit self, today: Day) {
@@ -89,6 +93,7 @@ pub fn Page.record_moved(edit self, today: Day, to: Str) {
   @moved_to = to
   @trouble = none
   @last_visit = today
+  @misses = 0
   @last_answer = today
   @put_off_recheck(today)
 }
@@ -161,6 +166,7 @@ pub fn Page.record_failure(edit self, today: Day, site: Site) {
 
   if not @is_first_visit_on(today) { return }
   @last_visit = today
+  @misses = 0
   if not @is_retired() {
     if edit @trouble is some(trouble) {
       trouble.add(today, site)
@@ -272,6 +278,7 @@ fn Page.record_answer(edit self, today: Day) {
   @moved_to = none
   @trouble = none
   @last_visit = today
+  @misses = 0
   @last_answer = today
   @due = today + @interval
 }

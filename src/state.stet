@@ -15,16 +15,18 @@ pub data PageIndexes {
   unweighed: store.Index<(Text, Int)>,  // by site, and the day of a failure that isn't a strike
   retired: store.Index<Text>,           // by url
 
-  // The pages that aren't retired, by site, then fewest failures, and then latest answer.
+  // The pages that aren't retired, by site, then fewest failures and misses, and then latest
+  // answer.
   health: store.Index<(Text, Int, Int)>,
 }
 
 pub PageIndexes is store.Indexes<Address, Page> {
   fn add_keys(edit self, at: Address, page: Page) {
-    @due.add((at.site, page.due))
+    // A listed page goes to the back of its site's queue, whether or not it's reported on.
+    @due.add((at.site, page.due_at(Pace {})))
     if page.is_retired() { return @retired.add(at.url) }
 
-    @health.add((at.site, page.failed_days(), -(page.last_answer else 0)))
+    @health.add((at.site, page.failed_days() + page.misses, -(page.last_answer else 0)))
     if page.trouble is some(trouble) and not trouble.is_latest_a_strike() {
       @unweighed.add((at.site, trouble.streak.last))
     }
