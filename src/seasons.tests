@@ -18,6 +18,10 @@ fn site_with(page_count: Int, daily_budget: Budget, site_limit: SiteLimit) -> St
   state
 }
 
+fn State.slow_down(edit self, pace: Pace) {
+  @claims.insert(("a", "ann"), Claim { code: "c", is_verified: true, pace })
+}
+
 fn State.retired(self) -> List<Text> { @pages.all_by(it => it.retired).keys().map(at => at.url) }
 
 // `answers` says whether a page can be fetched on a day. No page ever changes, so the healthy ones
@@ -75,6 +79,12 @@ test "a site that's only up at weekends loses no pages" {
   expect crawl(edit state, 730, (day, _) => day % 7 >= 5).first_retired.is_empty()
 }
 
+test "a weekend site loses no pages by asking for a visit once a week" {
+  var state = site_with(1, 9, 9)
+  state.slow_down(Pace { days_between_visits: 7 })
+  expect crawl(edit state, 730, (day, _) => day % 7 >= 5).first_retired.is_empty()
+}
+
 test "a site that's up on one day in three, at random, loses no pages" {
   (seed, page_count, limit) = (each(0..10), each(2, 20), each(1, 9))
   var rng = random.new(u64(seed)), state = site_with(page_count, 9, limit)
@@ -94,7 +104,7 @@ test "a vanished site's pages expire after half a year, and return if it does" {
 test "an owner's pace is kept through an outage, and a dead page still expires" {
   var state = site_with(3, 9, 9)
   pace = Pace { days_between_visits: 20, pages_per_day: each(1, 2) }
-  state.claims.insert(("a", "ann"), Claim { code: "c", is_verified: true, pace })
+  state.slow_down(pace)
   season = crawl(edit state, 730, (day, url) => not (50 <= day < 150) and url != "https://a/1")
   expect season.first_retired.keys() == ["https://a/1"]
   for i, (day, url) in season.visits {
