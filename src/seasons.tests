@@ -85,6 +85,14 @@ test "a weekend site loses no pages by asking for a visit once a week" {
   expect crawl(edit state, 730, (day, _) => day % 7 >= 5).first_retired.is_empty()
 }
 
+test "a site that's up on the same two days each week loses no pages, at any pace up to a month" {
+  set_time_limit(120s)
+  (gap, first_day, page_count) = (each(1..=31), each(0..7), each(1, 2, 20))
+  var state = site_with(page_count, 9, 9)
+  state.slow_down(Pace { days_between_visits: gap })
+  expect crawl(edit state, 500, (day, _) => (day + first_day) % 7 < 2).first_retired.is_empty()
+}
+
 test "a site that's up on one day in three, at random, loses no pages" {
   (seed, page_count, limit) = (each(0..10), each(2, 20), each(1, 9))
   var rng = random.new(u64(seed)), state = site_with(page_count, 9, limit)
