@@ -37,6 +37,8 @@
   visit, and a limit of 0 pauses the visits.
 - Retries, witnesses, probes and rechecks all count toward the limits, and keep to an owner's pace.
   Reading owners' files doesn't count.
+- So that visits fall on different weekdays, a failing page may wait a day or two longer than its
+  owner's pace, and a probe is put off by a day now and then.
 - A witness shares the failing page's turn, so a site may get two pages before another gets one.
 - Where a page and its witness can't be visited on one day, an answer from the site between two
   failures is a *hint*. Four make the page doubtful, and twelve expire it. Hints start again whenever

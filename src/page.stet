@@ -1,7 +1,7 @@
 // What's known about one page, and when to visit it next.
 import server/store
 import ./calendar { Day }
-import ./limits { Pace }
+import ./limits { DaysBetweenVisits, Pace }
 import ./site { Site }
 import ./trouble { Trouble }
 
@@ -120,10 +120,28 @@ fn Page.last_fetch(self) -> Day? {
   max(listed, @last_visit else listed)
 }
 
-// `due` is put off if the owner asked for longer between visits.
-pub fn Page.due_at(self, pace: Pace) -> Int {
-  if @last_fetch() is some(last) { max(@due, last + pace.days_between_visits) } else { @due }
+// The first day on which to plan another visit, or none if it has never had one.
+pub fn Page.rested_on(self, pace: Pace) -> Int? {
+  last = try @last_fetch()
+  may_be_outage = @trouble is some(trouble) and not trouble.is_latest_a_strike()
+  days = pace.days_between_visits
+  last + if may_be_outage { off_the_week(days) } else { days }
 }
+
+// Lengthens a wait so that, as with `retry_waits`, the visit falls on another day of the week. That
+// has to hold even if a witness goes first and takes a day.
+fn off_the_week(days: DaysBetweenVisits) -> Int {
+  claim days <= result <= days + 2 and result % 7 != 0 and (result + 1) % 7 != 0
+
+  match days % 7 {
+    0 => days + 1
+    6 => days + 2
+    else => days
+  }
+}
+
+// `due` is put off if the owner asked for longer between visits.
+pub fn Page.due_at(self, pace: Pace) -> Int { max(@due, @rested_on(pace) else @due) }
 
 pub fn Page.failed_days(self) -> Int { @trouble?.streak.days else 0 }
 

@@ -91,7 +91,7 @@ fn healthiest(state: State, name: Str, today: Day) -> (Address, Page)? {
   for row in state.pages.all_by(it => it.health).under(name) {
     (at, page) = (row.key(), row.value())
     is_pending = state.is_listed(at, today) and page.may_visit(today, pace)
-    if is_pending or page.may_list(today, pace) { return (at, page) }
+    if is_pending or (page.rested_on(pace) else today) <= today { return (at, page) }
   }
 
   none

@@ -87,10 +87,19 @@ test "a weekend site loses no pages by asking for a visit once a week" {
 
 test "a site that's up on the same two days each week loses no pages, at any pace up to a month" {
   set_time_limit(120s)
-  (gap, first_day, page_count) = (each(1..=31), each(0..7), each(1, 2, 20))
-  var state = site_with(page_count, 9, 9)
+  (gap, first_day, page_count, limit) = (each(1..=31), each(0..7), each(1, 2, 20), each(1, 9))
+  var state = site_with(page_count, 9, limit)
   state.slow_down(Pace { days_between_visits: gap })
   expect crawl(edit state, 500, (day, _) => (day + first_day) % 7 < 2).first_retired.is_empty()
+}
+
+test "dead pages expire at any pace up to a month" {
+  set_time_limit(120s)
+  (gap, page_count, limit) = (each(1..=31), each(2, 8), each(1, 9))
+  var state = site_with(page_count, 9, limit)
+  state.slow_down(Pace { days_between_visits: gap })
+  _ = crawl(edit state, 730, (_, url) => url == "https://a/1")
+  expect state.retired().size == page_count - 1 and not state.retired().has("https://a/1")
 }
 
 test "a site that's up on one day in three, at random, loses no pages" {

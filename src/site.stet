@@ -10,6 +10,10 @@ const days_to_vanish = 180
 // This is less than a week, so that the probes fall on each weekday in turn.
 const max_probe_wait = 6
 
+// On one day in this many, probes are put off to the next. Otherwise a site can fall asleep and be
+// woken in a weekly rhythm, in which its other pages are only ever tried on days when it's down.
+const probe_slip_period = 11
+
 pub type Condition = awake | asleep | vanished
 
 // The failures since the site last answered, on days when none of its pages did.
@@ -46,7 +50,9 @@ pub spec fn Site.has_answered_since(self, day: Int) -> Bool {
 // Returns the day on which to see if a sleeping site is back, or none if it isn't asleep.
 pub fn Site.next_probe(self) -> Int? {
   streak = try @silence?.streak
-  if @condition() is :asleep { streak.last + min(streak.days, max_probe_wait) } else { none }
+  if @condition() is not :asleep { return none }
+  day = streak.last + min(streak.days, max_probe_wait)
+  day + Int((day + 1) % probe_slip_period == 0)
 }
 
 pub fn Site.record_answer(edit self, today: Day) {
