@@ -28,12 +28,13 @@ fn State.retired(self) -> List<Text> { @pages.all_by(it => it.retired).keys().ma
 // are seldom due. The crawler never reports on the pages in `skipped`.
 fn crawl(
   edit state: State,
-  days: Int,
+  until: Int,
   answers: fn(Int, Str) -> Bool,
   skipped: List<Text> = [],
+  first_day: Int = 0,
 ) -> Season {
   var season = Season {}
-  for day in 0..days {
+  for day in first_day..until {
     proposed = planner.propose(state, day)
     for at in daily_list.hand_out(edit state, proposed, day) {
       if skipped.has(at.url) { continue }
@@ -71,6 +72,16 @@ test "a site that sleeps for five months loses no pages, costs little, and is fo
   expect season.first_retired.is_empty()
   expect season.visits_between(120, 199) <= 14
   expect state.pages.all().values().all(page => page.standing is :live and page.failed_days() == 0)
+}
+
+test "a site that has changed all its addresses is woken by a page that's added" {
+  var state = site_with(100, 100, 10)
+  _ = crawl(edit state, 40, (day, _) => day < 15)
+  expect state.site("a").condition() == :asleep
+
+  _ = catalog.add(edit state, "https://a/new", 40)
+  _ = crawl(edit state, 60, (_, url) => url == "https://a/new", first_day: 40)
+  expect state.site("a").last_answer is some(day) and day >= 40
 }
 
 test "a site that's only up at weekends loses no pages" {
