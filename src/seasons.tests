@@ -1,6 +1,6 @@
 // These tests let a crawler follow the daily lists for a year or more, on a made-up web.
 import random
-import ./catalog { Report, Visited }
+import ./catalog { Moved, Report, Visited }
 import ./daily_list
 import ./limits { Budget, Limits, Pace, SiteLimit }
 import ./planner
@@ -82,6 +82,30 @@ test "a site that has changed all its addresses is woken by a page that's added"
   _ = catalog.add(edit state, "https://a/new", 40)
   _ = crawl(edit state, 60, (_, url) => url == "https://a/new", first_day: 40)
   expect state.site("a").last_answer is some(day) and day >= 40
+}
+
+test "a sleeping site is soon found awake, whether it's the old pages or the new ones that work" {
+  (new_ones_work, is_moved_to) = (each(true, false), each(true, false))
+  (old_count, new_count, limit, added_on) = (each(3, 100), each(1, 100), each(1, 10), each(60..72))
+  var state = site_with(old_count, 100, limit)
+  _ = crawl(edit state, added_on, (day, _) => day < 15)
+  expect state.site("a").condition() == :asleep
+
+  for i in 0..new_count {
+    url = "https://a/new{i}"
+    _ = catalog.add(edit state, if is_moved_to { "https://b/{i}" } else { url }, added_on)
+    if is_moved_to {
+      catalog.record(edit state, :moved(Moved { url: "https://b/{i}", to: url }), added_on)
+    }
+  }
+
+  _ = crawl(
+    edit state,
+    added_on + 15,
+    (_, url) => url.contains("new") == new_ones_work,
+    first_day: added_on,
+  )
+  expect state.site("a").last_answer is some(day) and day >= added_on
 }
 
 test "a site that's only up at weekends loses no pages" {
