@@ -39,6 +39,8 @@
   Reading owners' files doesn't count.
 - So that visits fall on different weekdays, a failing page may wait a day or two longer than its
   owner's pace, and a probe is put off by a day now and then.
+- A sleeping site gets only probes, so its due pages and rechecks wait, even if they've just been
+  added. The probes alternate between pages that have answered before and pages that never have.
 - A witness shares the failing page's turn, so a site may get two pages before another gets one.
 - Where a page and its witness can't be visited on one day, an answer from the site between two
   failures is a *hint*. Four make the page doubtful, and twelve expire it. Hints start again whenever

@@ -145,6 +145,9 @@ pub fn Page.due_at(self, pace: Pace) -> Int { max(@due, @rested_on(pace) else @d
 
 pub fn Page.failed_days(self) -> Int { @trouble?.streak.days else 0 }
 
+// The more of these it has, the less likely another visit is to bring an answer.
+pub fn Page.fruitless_visits(self) -> Int { @failed_days() + @misses }
+
 // Whether the index should stop showing it.
 pub fn Page.is_retired(self) -> Bool {
   claim result == (@standing is :expired or @standing is :moved)

@@ -40,7 +40,7 @@ fn propose_for_site(state: State, name: Str, site: Site, today: Day) -> List<Pro
   if site.next_probe() is some(due)
       and state.pages.all_by(it => it.health).under(name).count() > 0 {
     if due > today or listed > 0 { return [] }
-    (at, _) = healthiest(state, name, today) else return []
+    (at, _) = probe(state, name, site, today) else return []
     return [Proposal { at, turn: 0, due }]
   }
 
@@ -48,6 +48,13 @@ fn propose_for_site(state: State, name: Str, site: Site, today: Day) -> List<Pro
   if site.last_answer != today { add_witness(edit proposals, state, site, today) }
   proposals.truncate(room)
   proposals
+}
+
+// The site may have changed its addresses, or been given dead links. So the probes alternate
+// between the pages that have answered before and those that never have.
+fn probe(state: State, name: Str, site: Site, today: Day) -> (Address, Page)? {
+  has_answered = (site.silence?.streak.days else 0) % 2 == 1
+  healthiest(state, name, has_answered, today) else healthiest(state, name, not has_answered, today)
 }
 
 fn due_pages(state: State, name: Str, today: Day, first_turn: Int, count: Int) -> List<Proposal> {
@@ -71,7 +78,10 @@ fn due_pages(state: State, name: Str, today: Day, first_turn: Int, count: Int) -
 fn add_witness(edit proposals: List<Proposal>, state: State, site: Site, today: Day) {
   position = proposals.find_where(proposal => proposal.is_failing) else return
   failing = copy proposals[position]
-  (at, page) = healthiest(state, failing.at.site, today) else return
+  candidates = [true, false].filter_map(
+    has_answered => healthiest(state, failing.at.site, has_answered, today)
+  )
+  (at, page) = candidates.min_by(((_, candidate)) => candidate.fruitless_visits()) else return
   is_covered = state.is_listed(at, today) or proposals[..position].any(earlier => earlier.at == at)
   if page.failed_days() > 0 or is_covered { return }
 
@@ -86,9 +96,10 @@ fn add_witness(edit proposals: List<Proposal>, state: State, site: Site, today: 
 }
 
 // Returns the page that's likeliest to answer, of those that are on today's list or may join it.
-fn healthiest(state: State, name: Str, today: Day) -> (Address, Page)? {
+// `has_answered` chooses between the pages that ever have, and the rest.
+fn healthiest(state: State, name: Str, has_answered: Bool, today: Day) -> (Address, Page)? {
   pace = state.pace(name)
-  for row in state.pages.all_by(it => it.health).under(name) {
+  for row in state.pages.all_by(it => it.health).under((name, Int(has_answered))) {
     (at, page) = (row.key(), row.value())
     is_pending = state.is_listed(at, today) and page.may_visit(today, pace)
     if is_pending or (page.rested_on(pace) else today) <= today { return (at, page) }

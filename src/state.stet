@@ -15,9 +15,9 @@ pub data PageIndexes {
   unweighed: store.Index<(Text, Int)>,  // by site, and the day of a failure that isn't a strike
   retired: store.Index<Text>,           // by url
 
-  // The pages that aren't retired, by site, then fewest failures and misses, and then latest
-  // answer.
-  health: store.Index<(Text, Int, Int)>,
+  // The pages that aren't retired, by site and whether they've ever answered. Then it's fewest
+  // fruitless visits first, and then the latest to answer, or else to be added.
+  health: store.Index<(Text, Int, Int, Int)>,
 }
 
 pub PageIndexes is store.Indexes<Address, Page> {
@@ -26,7 +26,10 @@ pub PageIndexes is store.Indexes<Address, Page> {
     @due.add((at.site, page.due_at(Pace {})))
     if page.is_retired() { return @retired.add(at.url) }
 
-    @health.add((at.site, page.failed_days() + page.misses, -(page.last_answer else 0)))
+    has_answered = page.last_answer is not none
+    @health.add(
+      (at.site, Int(has_answered), page.fruitless_visits(), -(page.last_answer else page.since))
+    )
     if page.trouble is some(trouble) and not trouble.is_latest_a_strike() {
       @unweighed.add((at.site, trouble.streak.last))
     }
