@@ -336,6 +336,15 @@ test "a member is an owner while the site shows their code" with scenarios {
   })
 }
 
+test "the crawler is sent to a site's file once, however many members claim the site"
+    with scenarios {
+  with_server(() => {
+    _ = add_pages([home])
+    for name in ["ann", "bo", "cy"] { _ = claim_site(sign_up(name), "ann.example") }
+    expect keeper().get("/proofs").int_at("proofs.size") == 1
+  })
+}
+
 const pace_path = "/claims/ann.example/pace"
 
 test "an owner slows the visits, for as long as they're verified" with scenarios {
