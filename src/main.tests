@@ -345,6 +345,48 @@ test "the crawler is sent to a site's file once, however many members claim the 
   })
 }
 
+type Claiming = absent | waiting | verified
+
+test "the parts of the crawler's list of files have each claimed site once" (
+  claims: [[Claiming; 3]; 3],
+) with scenarios {
+  with_server(() => {
+    sites = ["a.example", "a.example.net", "b.example"]
+    _ = add_pages(sites.map(site => "https://{site}/"))
+    members = ["ann", "bo", "cy"].map(name => sign_up(name))
+    var expected = List<(Text, Bool)>()
+    for i, site in sites {
+      var file = ""
+      for j, claiming in claims[i] {
+        if claiming is :absent { continue }
+        code = claim_site(members[j], site)
+        if claiming is :verified { file.add("{code}\n") }
+      }
+
+      _ = report_proof(site, file)
+      if claims[i] != [:absent; 3] { expected.push((site, not claims[i].has(:waiting))) }
+    }
+
+    for limit in [1, 2, 1_000] { expect files_to_read(limit) == expected }
+  })
+}
+
+// Returns each site in the parts of `GET /proofs`, and whether it's called verified.
+fn files_to_read(limit: Int) -> List<(Text, Bool)> {
+  var files = List<(Text, Bool)>(), from = ""
+  loop {
+    part = keeper().get("/proofs?limit={limit}&from={from}")
+    for i in 0..part.int_at("proofs.size") {
+      files.push(
+        (part.text_at("proofs.{i}.site"), part.json_at("proofs.{i}.is_verified") == "true")
+      )
+    }
+
+    if part.json_at("next") == "null" { return files }
+    from = part.text_at("next")
+  }
+}
+
 const pace_path = "/claims/ann.example/pace"
 
 test "an owner slows the visits, for as long as they're verified" with scenarios {
