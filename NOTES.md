@@ -55,6 +55,7 @@
   dot segments are dropped, and its host is put in lower case. A non-ASCII host has to be in punycode.
 - Deleting a page also takes it off the retired list. Its site, with its limit and claims, stays.
 - Anyone may join, up to 100,000 members, and claim up to 100 of the known sites.
+- `GET /proofs` has each claimed site once, and calls it verified when none of its claims is waiting.
 - An owner may ask for up to 365 days between a page's visits, and as few as one page a day. A field
   that's left out asks for nothing. With several owners the slowest request wins, and one applies
   only while its owner is verified.

@@ -73,6 +73,7 @@ fn set_pace(caller: SignedIn<Text>, request: Request, host: Str, pace: Pace) -> 
   })
 }
 
+// `is_verified` is false while any of the site's claims isn't.
 data ProofToRead { site: Text, url: Text, is_verified: Bool }
 data ProofsToRead { proofs: List<ProofToRead>, next: Text? }
 ProofsToRead is Json { writes_null = true }
@@ -80,8 +81,11 @@ ProofsToRead is Json { writes_null = true }
 // This leaves out the codes, so the crawler can only get one from the site itself.
 fn list_proofs(_: Staff<Text>, request: Request, paging: Paging) -> ProofsToRead {
   database.read(request, state => {
-    found = state.claims.all().page(paging.from, paging.limit, ((site, _), stored) => {
-      ProofToRead { site, url: proof_url(site), is_verified: stored.is_verified }
+    found = state.sites.all().page(paging.from, paging.limit, (site, _) => {
+      claim_count = state.claims.count_under(site)
+      if claim_count == 0 { return none }
+      is_verified = state.claims.count_by(it => it.verified, site) == claim_count
+      ProofToRead { site, url: proof_url(site), is_verified }
     })
 
     ProofsToRead { proofs: found.items, next: found.next }
