@@ -5,6 +5,7 @@ import collections, json, os, subprocess, time, urllib.request
 TOKEN = "a-long-token-for-the-script"
 PAGES = int(os.environ.get("PAGES", 100_000))
 BUDGET, BATCH, LONGEST_URL = 10_000, 1_000, 2_000
+OWNERS = 1_450  # about as many codes as one file has room for
 slowest = collections.defaultdict(float)
 
 
@@ -15,8 +16,8 @@ def start(data):
     return server
 
 
-def call(method, path, body=None):
-    headers = {"Authorization": f"Bearer {TOKEN}", "Content-Type": "application/json"}
+def call(method, path, body=None, token=TOKEN):
+    headers = {"Authorization": f"Bearer {token}", "Content-Type": "application/json"}
     data = None if body is None else json.dumps(body).encode()
     request = urllib.request.Request(os.environ["URL"] + path, data, headers, method=method)
     began = time.monotonic()
@@ -76,7 +77,31 @@ def crawl(site_count):
         server.kill()
 
 
+def crowd():
+    """Asks for the longest list, when a site has as many verified owners as it can."""
+    server = start("crowd")
+    try:
+        call("PUT", "/limits", {"daily_budget": BUDGET, "site_limit": 1_000})
+        send_batches("/pages", "urls", [f"https://site{i % 10}.example/{i}" for i in range(BUDGET)])
+        sessions = []
+        for i in range(OWNERS):
+            if i % 500 == 499:  # This stands for waiting out the hourly limit on sign-ups.
+                server.terminate()
+                server.wait()
+                server = start("crowd")
+            sessions.append(call("POST", "/join", {"name": f"m{i}", "password": "a long password"})["token"])
+
+        codes = [call("PUT", "/claims/site0.example", token=session)["code"] for session in sessions]
+        assert call("PUT", "/proofs/site0.example", {"text": "\n".join(codes)})["verified_owners"] == OWNERS
+        assert len(call("POST", "/today")["pages"]) == BUDGET
+    finally:
+        server.kill()
+
+
 for site_count in (10, 100, PAGES):
     crawl(site_count)
     print(f"{site_count} sites:", {route: round(took, 2) for route, took in slowest.items()})
     slowest.clear()
+
+crowd()
+print(f"{OWNERS} owners:", {route: round(took, 2) for route, took in slowest.items()})
