@@ -23,7 +23,7 @@ def call(method, path, body=None, token=TOKEN):
     began = time.monotonic()
     with urllib.request.urlopen(request, timeout=60) as reply:
         answer = json.load(reply)
-    route = f"{method} {path.partition('?')[0]}"
+    route = f"{method} /{path.partition('?')[0].split('/')[1]}"
     slowest[route] = max(slowest[route], time.monotonic() - began)
     return answer
 
@@ -78,11 +78,12 @@ def crawl(site_count):
 
 
 def crowd():
-    """Asks for the longest list, when a site has as many verified owners as it can."""
+    """Calls each route that reads a pace, when every site has as many verified owners as it can."""
+    sites = [f"site{i}.example" for i in range(10)]
     server = start("crowd")
     try:
         call("PUT", "/limits", {"daily_budget": BUDGET, "site_limit": 1_000})
-        send_batches("/pages", "urls", [f"https://site{i % 10}.example/{i}" for i in range(BUDGET)])
+        send_batches("/pages", "urls", [f"https://{site}/{i}" for site in sites for i in range(1_000)])
         sessions = []
         for i in range(OWNERS):
             if i % 500 == 499:  # This stands for waiting out the hourly limit on sign-ups.
@@ -91,9 +92,19 @@ def crowd():
                 server = start("crowd")
             sessions.append(call("POST", "/join", {"name": f"m{i}", "password": "a long password"})["token"])
 
-        codes = [call("PUT", "/claims/site0.example", token=session)["code"] for session in sessions]
-        assert call("PUT", "/proofs/site0.example", {"text": "\n".join(codes)})["verified_owners"] == OWNERS
+        for site in sites:
+            codes = [call("PUT", f"/claims/{site}", token=session)["code"] for session in sessions]
+            assert call("PUT", f"/proofs/{site}", {"text": "\n".join(codes)})["verified_owners"] == OWNERS
+
+        assert [proof["site"] for proof in call("GET", "/proofs")["proofs"]] == sites
         assert len(call("POST", "/today")["pages"]) == BUDGET
+
+        call("PUT", f"/claims/{sites[0]}/pace", {"pages_per_day": 900}, sessions[700])
+        call("PUT", f"/claims/{sites[0]}/pace", {"days_between_visits": 30}, sessions[900])
+        view = call("GET", f"/sites/{sites[0]}")
+        assert (view["pages_per_day"], view["days_between_visits"]) == (900, 30)
+        assert call("GET", f"/page?url=https://{sites[0]}/0")["standing"] == "live"
+        assert len(call("POST", "/today")["pages"]) == BUDGET - 100
     finally:
         server.kill()
 
