@@ -19,20 +19,3 @@ pub type PagesPerDay = Int where 1 <= it <= 1_000
 // ask for nothing.
 pub data Pace { days_between_visits: DaysBetweenVisits = 1, pages_per_day: PagesPerDay = 1_000 }
 pub Pace is Json
-
-pub fn slowest(paces: [Pace]) -> Pace {
-  claim every pace in paces {
-    result.days_between_visits >= pace.days_between_visits
-      and result.pages_per_day <= pace.pages_per_day
-  }
-
-  claim result.days_between_visits == 1
-    or any pace in paces { pace.days_between_visits == result.days_between_visits }
-  claim result.pages_per_day == 1_000
-    or any pace in paces { pace.pages_per_day == result.pages_per_day }
-
-  Pace {
-    days_between_visits: paces.map(pace => pace.days_between_visits).max() else 1,
-    pages_per_day: paces.map(pace => pace.pages_per_day).min() else 1_000,
-  }
-}

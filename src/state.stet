@@ -3,7 +3,7 @@ import server/saved_state { Tx }
 import server/store
 import ./address { Address }
 import ./calendar { Day, day_of }
-import ./limits { Limits, Pace, SiteLimit }
+import ./limits { DaysBetweenVisits, Limits, Pace, PagesPerDay, SiteLimit }
 import ./page { Page }
 import ./site { Site }
 
@@ -39,14 +39,24 @@ pub PageIndexes is store.Indexes<Address, Page> {
 // A member's claim to own a site. Its `pace` applies only while it's verified.
 pub data Claim { code: Text, is_verified: Bool = false, pace: Pace = Pace {} }
 
-// by member, by site
-pub data ClaimIndexes { member: store.Index<Text>, verified: store.Index<Text> }
+pub data ClaimIndexes {
+  member: store.Index<Text>,
+  verified: store.Index<Text>,  // by site
+
+  // The verified ones again, by site, and then with the slowest request first.
+  longest_gap: store.Index<(Text, Int)>,
+  fewest_pages: store.Index<(Text, Int)>,
+}
 
 pub ClaimIndexes is store.Indexes<(Text, Text), Claim> {
   fn add_keys(edit self, key: (Text, Text), stored: Claim) {
     (site, member) = key
     @member.add(member)
-    if stored.is_verified { @verified.add(site) }
+    if not stored.is_verified { return }
+
+    @verified.add(site)
+    @longest_gap.add((site, -stored.pace.days_between_visits))
+    @fewest_pages.add((site, stored.pace.pages_per_day))
   }
 }
 
@@ -111,7 +121,36 @@ pub fn State.pace(self, name: Str) -> Pace {
     @owners_pace(name, member)?.pages_per_day == result.pages_per_day
   }
 
-  limits.slowest(@claims.all_with_key(it => it.verified, name).values().map(stored => stored.pace))
+  Pace { days_between_visits: @longest_gap(name), pages_per_day: @fewest_pages(name) }
+}
+
+// These two read just one claim, since they're called for each page on a list, and a site can
+// verify over a thousand owners.
+fn State.longest_gap(self, name: Str) -> DaysBetweenVisits {
+  claim every member: Text {
+    if @owners_pace(name, member) is some(asked) { result >= asked.days_between_visits }
+  }
+
+  claim result == 1
+    or any member: Text { @owners_pace(name, member)?.days_between_visits == result }
+
+  rows = @claims.all_by(it => it.longest_gap).under(name).limit(1).to_list()
+  (key, stored) = rows.first() else return 1
+  prove @owners_pace(name, key.1) == stored.pace
+  stored.pace.days_between_visits
+}
+
+fn State.fewest_pages(self, name: Str) -> PagesPerDay {
+  claim every member: Text {
+    if @owners_pace(name, member) is some(asked) { result <= asked.pages_per_day }
+  }
+
+  claim result == 1_000 or any member: Text { @owners_pace(name, member)?.pages_per_day == result }
+
+  rows = @claims.all_by(it => it.fewest_pages).under(name).limit(1).to_list()
+  (key, stored) = rows.first() else return 1_000
+  prove @owners_pace(name, key.1) == stored.pace
+  stored.pace.pages_per_day
 }
 
 pub fn State.site_limit(self, name: Str) -> SiteLimit {
