@@ -122,13 +122,12 @@ spec fn keeps_pace(before: State, after: State, at: Address, today: Day) -> Bool
 
 spec fn has_rested(state: State, at: Address, today: Day) -> Bool {
   page = state.pages.row(at) else return false
-  (page.last_listed is none
-      or (page.last_listed is some(listed) and state.allows_gap(at.site, today - listed)))
-    and if page.last_visit is some(visited) {
-      state.allows_gap(at.site, today - visited)
-    } else {
-      true
-    }
+  is_long_enough(state, at, page.last_listed, today)
+    and is_long_enough(state, at, page.last_visit, today)
+}
+
+spec fn is_long_enough(state: State, at: Address, last: Day?, today: Day) -> Bool {
+  if last is some(day) { state.allows_gap(at.site, today - day) } else { true }
 }
 
 // Whether the page is on the day's list, or has been deleted, or there's a limit that keeps it off.
@@ -179,6 +178,7 @@ spec fn only_adds_visits(before: State, after: State, today: Day) -> Bool {
 
 fn add_if_room(edit state: State, at: Address, today: Day) {
   claim is_settled(state, at, today)
+  claim every other: Address { keeps_pace(old state, state, other, today) }
 
   var page = state.pages.get(at) else return
   if state.is_listed(at, today) or not page.may_list(today, state.pace(at.site)) { return }
