@@ -10,8 +10,9 @@ const days_to_vanish = 180
 // This is less than a week, so that the probes fall on each weekday in turn.
 const max_probe_wait = 6
 
-// On one day in this many, probes are put off to the next. Otherwise a site can fall asleep and be
-// woken in a weekly rhythm, in which its other pages are only ever tried on days when it's down.
+// About one probe in this many is put off by a day, on different days for different sites.
+// Otherwise a site can fall asleep and be woken in a weekly rhythm, in which its other pages are
+// only ever tried on days when it's down.
 const probe_slip_period = 11
 
 pub type Condition = awake | asleep | vanished
@@ -52,7 +53,7 @@ pub fn Site.next_probe(self) -> Int? {
   streak = try @silence?.streak
   if @condition() is not :asleep { return none }
   day = streak.last + min(streak.days, max_probe_wait)
-  day + Int((day + 1) % probe_slip_period == 0)
+  day + Int((day + streak.days) % probe_slip_period == 0)
 }
 
 pub fn Site.record_answer(edit self, today: Day) {
