@@ -2,13 +2,24 @@
 
 ## Open questions about the spec
 - **How is a site owner verified?** The spec doesn't say. Here the owner publishes a code on the
-  site, and the crawler reports what it read there. The service itself never calls out.
+  site, and the crawler reports what it read there. The service itself never calls out. The address
+  that it gives is always https, at the top of the host.
 - **What is a site?** Here it's a host name. So everyone under `tilde.example/~name` shares one
-  limit and one outage, and `www.example.org` is a different site from `example.org`.
+  limit and one outage, and `www.example.org` is a different site from `example.org`. If one
+  person's folder is down for over a month while another's answers, its pages expire.
 - **How many days are "enough", and when has a site vanished?** Here a page needs failures on 5
   days spread over at least 30, and a site has to stay silent through 180 days of visits.
 - **Should an owner's pace outlast a deleted page?** Here deleting forgets a page, so one that's added
-  again is due at once, whatever its owner asked.
+  again is due at once, whatever its owner asked, even if it has already been visited that day.
+- **Should a site that's seldom visited take longer to vanish?** Here it doesn't. So a site that's
+  only up on some days can lose pages if every visit misses those days, as when the budget is far
+  too small, or its owner asks for over a month between visits.
+- **Should the crawler say why a page failed?** Here it can't, so a big site that has lost nearly all
+  its pages looks asleep, and can keep its dead listings for most of a year.
+- **Should a move to an address that can't be stored retire the page?** Here a move to `gemini://`,
+  say, is refused. The page stays in the index, and keeps being listed.
+- **Should joining need the keeper's consent?** Here strangers can use up the 100,000 places, and a
+  claim that's never verified keeps its site's file on the crawler's list.
 
 ## Rules that must always hold
 1. A day's list never has more pages than the budget, however often I ask for it.
@@ -26,7 +37,7 @@
   about any known page, listed or not.
 - A page's second failure in a day is ignored, and so is one after it answered that day. A second
   change in a day doesn't halve its interval again.
-- If the clock is set back, a page that was visited on a later date waits for that date.
+- If the clock is set back, a page that was listed or visited on a later date waits for that date.
 - Asking for a list drops the oldest one from before yesterday, and closes its day. If the clock is
   then set back to a closed day, the list is empty until that day is over.
 - A listed page uses up that day's room, and counts as a visit for an owner's pace, even if it's
@@ -47,7 +58,9 @@
   a failing page of that site recovers.
 - A stretch in which nobody checked adds at most 30 days to how long a page or a site has been
   failing.
-- `failed` has no reasons, so a site whose every page is a 404 is treated as asleep too.
+- A site whose every page is a 404 is treated as asleep too.
+- A site's first answer of the day weighs all its failures of that day at once. After some 200,000
+  of them, that's too much work, and the batch gets a 422.
 - A move adds its target, on any site, with the old page's interval, and due at once. A target
   that's already known keeps its own record, and gets another visit if it's retired. A move to the
   page's own address is refused.
