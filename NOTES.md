@@ -1,25 +1,12 @@
 # Notes
 
 ## Open questions about the spec
-- **How is a site owner verified?** The spec doesn't say. Here the owner publishes a code on the
-  site, and the crawler reports what it read there. The service itself never calls out. The address
-  that it gives is always https, at the top of the host.
-- **What is a site?** Here it's a host name. So everyone under `tilde.example/~name` shares one
-  limit and one outage, and `www.example.org` is a different site from `example.org`. If one
-  person's folder is down for over a month while another's answers, its pages expire.
-- **How many days are "enough", and when has a site vanished?** Here a page needs failures on 5
-  days spread over at least 30, and a site has to stay silent through 180 days of visits.
+- **How does a site without https verify its owner?** Here it can't, since the address of the owner's
+  file is always https.
 - **Should an owner's pace outlast a deleted page?** Here deleting forgets a page, so one that's added
   again is due at once, whatever its owner asked, even if it has already been visited that day.
-- **Should a site that's seldom visited take longer to vanish?** Here it doesn't. So a site that's
-  only up on some days can lose pages if every visit misses those days, as when the budget is far
-  too small, or its owner asks for over a month between visits.
-- **Should the crawler say why a page failed?** Here it can't, so a big site that has lost nearly all
-  its pages looks asleep, and can keep its dead listings for most of a year.
 - **Should a move to an address that can't be stored retire the page?** Here a move to `gemini://`,
   say, is refused. The page stays in the index, and keeps being listed.
-- **Should joining need the keeper's consent?** Here strangers can use up the 100,000 places, and a
-  claim that's never verified keeps its site's file on the crawler's list.
 
 ## Rules that must always hold
 1. A day's list never has more pages than the budget, however often I ask for it.
@@ -33,8 +20,12 @@
 7. The index is told to stop showing exactly the pages that have expired or moved.
 
 ## Other rules
-- A day begins at midnight UTC, by the server's clock. A report is dated when it arrives, and may be
-  about any known page, listed or not.
+- A site is a host name, even on a shared host.
+- An owner is verified by a code that the crawler reads from their site.
+- Expiry takes 5 failed days over at least 30. A failure has no reason.
+- A site that fails every visit for 180 days has vanished, however seldom it was visited.
+- A day begins at midnight UTC, by the server's clock, which is trusted even when it's ahead. A report
+  is dated when it arrives, and may be about any known page, listed or not.
 - A page's second failure in a day is ignored, and so is one after it answered that day. A second
   change in a day doesn't halve its interval again.
 - If the clock is set back, a page that was listed or visited on a later date waits for that date.
