@@ -4,8 +4,8 @@ import server/request_search
 import server/scenarios { anonymous, becomes_true, kill, start }
 import server/two_worlds
 import ./scenes {
-  add_pages, ask_for_list, claim_site, get_page, keeper, pass_days, report, report_move,
-  report_proof, retired, server_settings, set_limits, sign_up, urls_in,
+  add_pages, ask_for_list, claim_site, delete_page, get_page, keeper, pass_days, report,
+  report_move, report_proof, retired, server_settings, set_limits, sign_up, slow_down, urls_in,
 }
 
 fn with_server(scene: fn()) { scenarios.run(main, settings: server_settings, scene) }
@@ -441,6 +441,79 @@ test "an owner's pace is kept when a visit's report is lost or refused" with sce
     expect get_page(home).text_at("due") == "2027-03-31"
     pass_days(1)
     expect urls_in(ask_for_list()) == [home]
+  })
+}
+
+test "a page that's reported on, deleted and added again waits for the next day" with scenarios {
+  with_server(() => {
+    _ = set_limits(1, 10)
+    _ = add_pages([home])
+    expect urls_in(ask_for_list()) == [home]
+    _ = report("unchanged", [home])
+    _ = delete_page(home)
+    expect add_pages([home]).int_at("added") == 1
+
+    list = ask_for_list()
+    expect urls_in(list).is_empty() and list.int_at("handed_out") == 1
+    page = get_page(home)
+    expect page.text_at("standing") == "live" and page.int_at("interval_days") == 7
+    expect page.json_at("last_answer") == "null" and page.text_at("due") == "2027-03-02"
+    pass_days(1)
+    expect urls_in(ask_for_list()) == [home]
+  })
+}
+
+test "an owner's pace outlasts a deletion and a restart" with scenarios {
+  with_server(() => {
+    _ = add_pages([home])
+    slow_down("ann.example", 30)
+    expect urls_in(ask_for_list()) == [home]
+    pass_days(1)
+    _ = delete_page(home)
+    expect get_page(home).status() == 404
+    expect keeper().get("/sites/ann.example").int_at("pages") == 0
+
+    kill()
+    start([])
+    pass_days(1)
+    _ = add_pages([home])
+    expect get_page(home).text_at("due") == "2027-03-31"
+    for _ in 2..30 {
+      expect urls_in(ask_for_list()).is_empty()
+      pass_days(1)
+    }
+
+    expect urls_in(ask_for_list()) == [home]
+  })
+}
+
+test "a deleted page that a move brings back waits for its owner's pace as it now stands"
+    with scenarios {
+  has_asked = each(true, false)
+  with_server(() => {
+    (anns, bos) = ("https://ann.example/a", "https://bo.example/")
+    _ = add_pages([anns, bos])
+    expect report("unchanged", urls_in(ask_for_list())).int_at("recorded") == 2
+    pass_days(1)
+    _ = delete_page(anns)
+    pass_days(1)
+    if has_asked { slow_down("ann.example", 30) }
+    pass_days(1)
+    _ = report_move(bos, anns)
+    expect get_page(anns).text_at("due") == if has_asked { "2027-03-31" } else { "2027-03-04" }
+    expect urls_in(ask_for_list()).has(anns) == not has_asked
+  })
+}
+
+test "a listed page that's deleted and added again gets back its one place" with scenarios {
+  with_server(() => {
+    _ = add_pages([home])
+    expect urls_in(ask_for_list()) == [home]
+    _ = delete_page(home)
+    expect urls_in(ask_for_list()).is_empty()
+    _ = add_pages([home])
+    list = ask_for_list()
+    expect urls_in(list) == [home] and list.int_at("handed_out") == 1
   })
 }
 

@@ -24,6 +24,8 @@ pub fn report(outcome: Str, urls: [Text]) -> Reply {
 
 pub fn get_page(url: Str) -> Reply { keeper().get("/page?url={url.percent_encode()}") }
 
+pub fn delete_page(url: Str) -> Reply { keeper().delete("/page?url={url.percent_encode()}") }
+
 pub fn pass_days(count: Int) { scenarios.move_clock(24h * count) }
 
 pub fn report_move(url: Str, to: Str) -> Reply {
@@ -56,4 +58,12 @@ pub fn report_proof(site: Str, text: Str) -> Reply {
 // Returns the member's code for the site.
 pub fn claim_site(member: TestClient, site: Str) -> Text {
   member.put("/claims/{site}", "").text_at("code")
+}
+
+// Has a new member become the site's verified owner, and ask for this many days between visits.
+pub fn slow_down(site: Str, days: Int) {
+  owner = sign_up("owner")
+  _ = report_proof(site, claim_site(owner, site))
+  pace = json.object().put("days_between_visits", days).finish()
+  expect owner.put("/claims/{site}/pace", pace).status() == 200
 }
