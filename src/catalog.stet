@@ -1,4 +1,4 @@
-// Adding pages, and taking in what the crawler found.
+// Adding and deleting pages, and taking in what the crawler found.
 import json { Json }
 import ./address { Address }
 import ./calendar { Day }
@@ -49,6 +49,13 @@ fn add_or_recheck(edit state: State, at: Address, take new: Page, today: Day) ->
   if state.pages.update(at, page => page.ask_for_recheck(today)) { return false }
   if not state.sites.has(at.site) { state.sites.insert(at.site, Site()) }
   state.pages.insert(at, new)
+  true
+}
+
+// Returns whether there was a page to remove.
+pub fn remove(edit state: State, at: Address) -> Bool {
+  if not state.pages.has(at) { return false }
+  state.pages.remove(at)
   true
 }
 

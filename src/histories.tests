@@ -1,5 +1,5 @@
-// This plays random histories, with reports that nobody asked for and a clock that jumps both ways,
-// and checks the spec's promises against a diary of its own.
+// This plays random histories, with reports that nobody asked for, pages that are deleted and come
+// back, and a clock that jumps both ways. It checks the spec's promises against a diary of its own.
 import random
 import server/saved_state
 import ./address { Address }
@@ -13,7 +13,12 @@ data Diary {
   gap: DaysBetweenVisits,                  // what site1's owner has asked for
   failed_on: Map<Text, Set<Int>> = Map(),  // by url, since its last answer
   moved: Set<Text> = Set(),
+  last_report: Map<Text, Int> = Map(),
   handed_out: Map<Int, Set<Address>> = Map(),  // by day
+}
+
+fn Diary.gap_on(self, site: Str) -> Int {
+  if site == "site1" { @gap } else { 1 }
 }
 
 fn pick_url(edit rng: random.Rng) -> Text { "https://site{rng.below(2)}/{rng.below(3)}" }
@@ -32,6 +37,7 @@ fn send_report(edit state: State, edit diary: Diary, edit rng: random.Rng, today
   }
 
   catalog.record(edit state, report, today) catch :bad_target { return }
+  diary.last_report[url] = today
   if report is :failed(_) { return diary.failed_on.get_or_insert(url, Set()).add(today) }
 
   diary.failed_on[url] = Set()
@@ -41,10 +47,21 @@ fn send_report(edit state: State, edit diary: Diary, edit rng: random.Rng, today
   }
 }
 
+// This forgets all but the days on which the page was handed out and reported on.
+fn delete_page(edit state: State, edit diary: Diary, url: Str) {
+  _ = catalog.remove(edit state, address.parse(url) else panic("it's a web address"))
+  _ = diary.failed_on.swap_remove(url)
+  _ = diary.moved.swap_remove(url)
+}
+
 fn ask_for_list(edit state: State, edit diary: Diary, today: Int) {
   proposed = planner.propose(state, today)
   list = daily_list.hand_out(edit state, proposed, today)
   expect Set.of(list).size == list.size
+
+  for at in list {
+    if diary.last_report.get(at.url) is some(day) { expect today - day >= diary.gap_on(at.site) }
+  }
 
   // The crawler may have fetched whatever it was handed, whether or not it said so.
   for day, earlier in diary.handed_out {
@@ -75,7 +92,7 @@ fn check_pages(state: State, diary: Diary) -> Int {
 }
 
 // Returns whether any page expired.
-fn play(seed: u64) -> Bool {
+fn play(seed: u64, deletes: Bool = false) -> Bool {
   var state = State { limits: Limits { daily_budget: 3, site_limit: 2 } }
   gap: DaysBetweenVisits = [1, 2, 10, 45][Int(seed % 4)]
   pace = Pace { days_between_visits: gap }
@@ -86,9 +103,10 @@ fn play(seed: u64) -> Bool {
     today = if rng.below(5) == 0 { latest - [1, 1, 1, 2, 9, 40][rng.below(6)] } else { latest }
 
     before = copy state
-    match rng.below(4) {
+    match rng.below(if deletes { 5 } else { 4 }) {
       0 => _ = catalog.add(edit state, pick_url(edit rng), today)
       1 => ask_for_list(edit state, edit diary, today)
+      4 => delete_page(edit state, edit diary, pick_url(edit rng))
       else => for _ in 0..4 { send_report(edit state, edit diary, edit rng, today) }
     }
 
@@ -102,5 +120,7 @@ fn play(seed: u64) -> Bool {
 }
 
 test "no history breaks a promise" (seed: u64) { _ = play(seed) }
+
+test "nor does one in which pages are deleted" (seed: u64) { _ = play(seed, deletes: true) }
 
 test "those histories get as far as an expiry" { expect play(1) and play(2) }

@@ -120,8 +120,7 @@ fn show_page(_: Staff<Text>, request: Request, wanted: Wanted) -> PageView {
 fn remove_page(caller: Staff<Text>, request: Request, wanted: Wanted) -> Response {
   at = wanted.address()
   database.write(request, caller, (state, _) => {
-    _ = error.found(state.pages.get(at))
-    state.pages.remove(at)
+    if not catalog.remove(edit state, at) { fail error.not_found() }
     http.empty(204)
   })
 }
