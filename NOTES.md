@@ -3,14 +3,14 @@
 ## Open questions about the spec
 - **How does a site without https verify its owner?** Here it can't, since the address of the owner's
   file is always https.
-- **Should an owner's pace outlast a deleted page?** Here deleting forgets a page, so one that's added
-  again is due at once, whatever its owner asked, even if it has already been visited that day.
 - **Should a move to an address that can't be stored retire the page?** Here a move to `gemini://`,
   say, is refused. The page stays in the index, and keeps being listed.
 
 ## Rules that must always hold
 1. A day's list never has more pages than the budget, however often I ask for it.
 2. No site gets more visits in a day than its limit, or comes up sooner than its owner asked.
+   Whatever I delete and add, a page is never handed out on a day when it has already been reported
+   on, or sooner than its owners asked.
 3. A page expires only after it has failed on five separate days with no answer in between, and
    has been doubtful first. It never expires because nobody checked it.
 4. A site that's only asleep loses no pages.
@@ -58,6 +58,10 @@
 - An address is http or https, of up to 2,000 bytes, with no user name. Its fragment, usual port and
   dot segments are dropped, and its host is put in lower case. A non-ASCII host has to be in punycode.
 - Deleting a page also takes it off the retired list. Its site, with its limit and claims, stays.
+- The days on which a deleted address was last listed and reported on are kept, with no time limit.
+  When it comes back, by `POST /pages` or as a move's target, it waits from the later of them, for its
+  owners' pace as it now stands or else for a day. If it's on today's list with no report, it gets
+  that place back. Otherwise it's a new page, so a move's target has the moved page's interval.
 - Anyone may join, up to 100,000 members, and claim up to 100 of the known sites.
 - `GET /proofs` has each claimed site once, and calls it verified when none of its claims is waiting.
 - An owner may ask for up to 365 days between a page's visits, and as few as one page a day. A field

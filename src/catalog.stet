@@ -2,6 +2,7 @@
 import json { Json }
 import ./address { Address }
 import ./calendar { Day }
+import ./last_days { LastDays }
 import ./page { Page }
 import ./report_rules {
   can_be_recorded, is_left_alone, is_one_days_work, is_reweighed, is_unweighed, page_follows,
@@ -33,13 +34,19 @@ pub fn add(edit state: State, url: Str, today: Day) -> Bool {
 
 // If there's a page at this address already, it's kept, and gets another visit if it's retired.
 fn add_or_recheck(edit state: State, at: Address, take new: Page, today: Day) -> Bool {
-  claim identical(state, State { ..old state, pages: state.pages, sites: state.sites })
+  claim identical(state, State {
+    ..old state,
+    pages: state.pages,
+    sites: state.sites,
+    deleted: state.deleted,
+  })
+
   claim state.pages.differs_only_at((old state).pages, at)
   claim state.pages.row(at) is some(page)
     and if (old state).pages.row(at) is some(was) {
       page.is_same_but_for_due(was)
     } else {
-      page == old new
+      page.is_same_but_for_earlier(old new)
     }
 
   claim every name: Text {
@@ -48,13 +55,19 @@ fn add_or_recheck(edit state: State, at: Address, take new: Page, today: Day) ->
 
   if state.pages.update(at, page => page.ask_for_recheck(today)) { return false }
   if not state.sites.has(at.site) { state.sites.insert(at.site, Site()) }
+  if state.deleted.get(at) is some(days) {
+    new.inherit(days)
+    state.deleted.remove(at)
+  }
+
   state.pages.insert(at, new)
   true
 }
 
 // Returns whether there was a page to remove.
 pub fn remove(edit state: State, at: Address) -> Bool {
-  if not state.pages.has(at) { return false }
+  page = state.pages.get(at) else return false
+  if page.last_days() != LastDays {} { state.deleted.put(at, page.last_days()) }
   state.pages.remove(at)
   true
 }
@@ -62,7 +75,13 @@ pub fn remove(edit state: State, at: Address) -> Bool {
 pub fn record(edit state: State, report: Report, today: Day) {
   claim succeeds == can_be_recorded(old state, report)
   claim if fails { identical(state, old state) }
-  claim identical(state, State { ..old state, pages: state.pages, sites: state.sites })
+  claim identical(state, State {
+    ..old state,
+    pages: state.pages,
+    sites: state.sites,
+    deleted: state.deleted,
+  })
+
   claim if succeeds and address.parse(report.url()) is some(at) {
     page_follows(old state, state, at, report, today)
       and site_follows(old state, state, at, report, today)

@@ -115,3 +115,42 @@ test "a page that moves again is followed, and one that stays where it moved kee
   for day in [80, 90] { state.answer("old", day) }
   expect state.page("old").since == 80
 }
+
+fn State.delete(edit self, name: Str) {
+  expect remove(edit self, Address { site: "a", url: url_of(name) })
+}
+
+test "a page that comes back is new, so even that day's failure counts" {
+  has_answered = each(true, false)
+  var state = with_pages("lost")
+  state.fail_on("lost", 0)
+  if has_answered { state.answer("lost", 1) } else { state.fail_on("lost", 1) }
+  state.delete("lost")
+  expect add(edit state, url_of("lost"), 1) and state.deleted.size() == 0
+  expect state.page("lost").failed_days() == 0 and state.page("lost").last_answer is none
+
+  state.fail_on("lost", 1)
+  expect state.page("lost").failed_days() == 1
+}
+
+test "a page that comes back as a move's target has the moved page's interval" {
+  var state = with_pages("old new")
+  record(edit state, :changed(Visited { url: url_of("old") }), 0)
+  state.answer("new", 0)
+  state.delete("new")
+  record(edit state, :moved(Moved { url: url_of("old"), to: url_of("new") }), 1)
+  expect state.page("new").interval == 3
+}
+
+test "an address keeps its last days through any number of deletions" {
+  var state = with_pages("home unseen")
+  state.answer("home", 0)
+  for day in 1..4 {
+    state.delete("home")
+    _ = add(edit state, url_of("home"), day)
+    expect state.page("home").last_days() == LastDays { reported: 0 }
+  }
+
+  state.delete("unseen")
+  expect state.deleted.size() == 0
+}

@@ -41,7 +41,8 @@ pub fn hand_out(edit state: State, proposed: [Address], today: Day) -> List<Addr
 
   claim every at in result {
     state.pages.row(at) is some(page)
-      and if page.last_visit is some(last) { state.allows_gap(at.site, today - last) } else { true }
+      and is_long_enough(state, at, page.last_visit, today)
+      and is_long_enough(state, at, page.earlier.reported, today)
   }
 
   // These make the limits hold of a whole day. No reply goes beyond the saved list, which grows
@@ -109,7 +110,7 @@ spec fn is_dropped(after: State, visit: Visit, today: Day) -> Bool {
 }
 
 // A page joins the list only if its owners allow that after its last listing and its last report,
-// and it then remembers the day. Nothing else about a page changes.
+// even from before a deletion, and it then remembers the day. Nothing else about a page changes.
 spec fn keeps_pace(before: State, after: State, at: Address, today: Day) -> Bool {
   if before.is_listed(at, today) or not after.is_listed(at, today) {
     return identical(after.pages.row(at), before.pages.row(at))
@@ -124,6 +125,8 @@ spec fn has_rested(state: State, at: Address, today: Day) -> Bool {
   page = state.pages.row(at) else return false
   is_long_enough(state, at, page.last_listed, today)
     and is_long_enough(state, at, page.last_visit, today)
+    and is_long_enough(state, at, page.earlier.listed, today)
+    and is_long_enough(state, at, page.earlier.reported, today)
 }
 
 spec fn is_long_enough(state: State, at: Address, last: Day?, today: Day) -> Bool {

@@ -1,6 +1,7 @@
 // What's known about one page, and when to visit it next.
 import server/store
 import ./calendar { Day }
+import ./last_days { LastDays }
 import ./limits { DaysBetweenVisits, Pace }
 import ./site { Site }
 import ./trouble { Trouble }
@@ -32,6 +33,9 @@ pub type Page {
 
   // How many listings in a row got no report, not counting the latest, which still may.
   pub readonly misses: Int = 0,
+
+  // From before the address was deleted. These only put off its visits.
+  pub readonly earlier: LastDays = LastDays {},
 }
   claim (@standing is :moved) == (@moved_to is not none)
   claim if @trouble is some(trouble) { @last_visit is some(last) and last >= trouble.streak.last }
@@ -45,7 +49,25 @@ pub fn Page.new(today: Day) -> Page { Page { since: today, interval: first_inter
 
 // The same page at a new address, which keeps what was learned about how often it changes.
 pub fn Page.successor(self, today: Day) -> Page {
-  Page { since: today, interval: @interval, due: today, last_listed: none, misses: 0 }
+  Page {
+    since: today,
+    interval: @interval,
+    due: today,
+    last_listed: none,
+    misses: 0,
+    earlier: LastDays {},
+  }
+}
+
+// For a new page, at an address that has been deleted.
+pub fn Page.inherit(edit self, days: LastDays) { @earlier = days }
+
+pub spec fn Page.is_same_but_for_earlier(self, other: Page) -> Bool {
+  self == Page { ..other, earlier: @earlier }
+}
+
+pub fn Page.last_days(self) -> LastDays {
+  @earlier.merged_with(LastDays { listed: @last_listed, reported: @last_visit })
 }
 
 pub fn Page.record_listing(edit self, today: Day) {
@@ -107,22 +129,16 @@ pub fn Page.is_first_visit_on(self, today: Day) -> Bool {
 }
 
 pub fn Page.may_visit(self, today: Day, pace: Pace) -> Bool {
-  if @last_visit is some(last) { today - last >= pace.days_between_visits } else { true }
+  if @last_days().reported is some(last) { today - last >= pace.days_between_visits } else { true }
 }
 
 pub fn Page.may_list(self, today: Day, pace: Pace) -> Bool {
-  if @last_fetch() is some(last) { today - last >= pace.days_between_visits } else { true }
-}
-
-// The last day on which the crawler may have fetched it, since a report can be lost or refused.
-fn Page.last_fetch(self) -> Day? {
-  listed = @last_listed else return @last_visit
-  max(listed, @last_visit else listed)
+  if @last_days().fetched() is some(last) { today - last >= pace.days_between_visits } else { true }
 }
 
 // The first day on which to plan another visit, or none if it has never had one.
 pub fn Page.rested_on(self, pace: Pace) -> Int? {
-  last = try @last_fetch()
+  last = try @last_days().fetched()
   may_be_outage = @trouble is some(trouble) and not trouble.is_latest_a_strike()
   days = pace.days_between_visits
   last + if may_be_outage { off_the_week(days) } else { days }

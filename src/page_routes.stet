@@ -64,7 +64,13 @@ fn record_reports(caller: Staff<Text>, request: Request, batch: Reports) -> Resp
 }
 
 fn record_all(edit state: State, reports: [Report], today: Day) -> List<Refused> {
-  claim identical(state, State { ..old state, pages: state.pages, sites: state.sites })
+  claim identical(state, State {
+    ..old state,
+    pages: state.pages,
+    sites: state.sites,
+    deleted: state.deleted,
+  })
+
   claim every at: Address { is_one_days_work(old state, state, at, today) }
 
   var refused = List<Refused>()

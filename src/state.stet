@@ -3,6 +3,7 @@ import server/saved_state { Tx }
 import server/store
 import ./address { Address }
 import ./calendar { Day, day_of }
+import ./last_days { LastDays }
 import ./limits { DaysBetweenVisits, Limits, Pace, PagesPerDay, SiteLimit }
 import ./page { Page }
 import ./site { Site }
@@ -64,6 +65,9 @@ pub type State {
   pub limits: Limits = limits.initial,
   pub pages: store.Table<Address, Page, store.InMemory, PageIndexes> = store.Table(),
   pub sites: store.Table<Text, Site> = store.Table(),
+
+  // What's kept of each deleted page that was ever listed or reported on, until it comes back.
+  pub deleted: store.Table<Address, LastDays> = store.Table(),
 
   // Each page's position on a day's list, by day, site and url.
   pub visits: store.Table<(Int, Text, Text), Int> = store.Table(),
@@ -178,11 +182,12 @@ pub State is saved_state.Stored {
 
   fn rules(before: State, after: State, edit tx: Tx) {
     // A new table won't compile until it's listed here.
-    State { limits: _, pages, sites, visits, dropped, claims } = after
+    State { limits: _, pages, sites, deleted, visits, dropped, claims } = after
 
     is_untouched = after.limits == before.limits
       and pages.all_changes(before.pages, (_, _, _) => false)
       and sites.all_changes(before.sites, (_, _, _) => false)
+      and deleted.all_changes(before.deleted, (_, _, _) => false)
     kept_keeper_only = tx.keeps_rule(
       "only the keeper changes limits, pages and sites",
       tx.role >= keeper_role or is_untouched,

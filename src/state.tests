@@ -1,6 +1,7 @@
 // These tests break each rule in `State.rules` on purpose. The routes never do, so nothing else
 // would notice if a rule were weakened or removed.
 const home = Address { site: "ann.example", url: "https://ann.example/" }
+const gone = Address { site: "ann.example", url: "https://ann.example/gone" }
 
 // Returns whether the rules let someone with this role make the edit.
 fn is_allowed(role: Int, make_edit: fn(edit State)) -> Bool {
@@ -22,6 +23,8 @@ test "only the keeper changes limits, pages and sites" {
   expect not is_allowed(0, state => state.pages.remove(home))
   expect is_allowed(keeper_role, state => state.sites.insert("bo.example", Site()))
   expect not is_allowed(0, state => state.sites.insert("bo.example", Site()))
+  expect is_allowed(keeper_role, state => state.deleted.put(gone, LastDays { listed: 0 }))
+  expect not is_allowed(0, state => state.deleted.put(gone, LastDays { listed: 0 }))
 }
 
 test "every page has a site" {
