@@ -517,6 +517,19 @@ test "a listed page that's deleted and added again gets back its one place" with
   })
 }
 
+test "a report after the clock is set back doesn't undo one from a later day" with scenarios {
+  with_server(() => {
+    _ = add_pages([home])
+    pass_days(1)
+    expect urls_in(ask_for_list()) == [home]
+    _ = report("unchanged", [home])
+    pass_days(-1)
+    _ = report("unchanged", [home])
+    pass_days(1)
+    expect urls_in(ask_for_list()).is_empty()
+  })
+}
+
 test "the slowest owner has their way, and none can speed the visits up" with scenarios {
   with_server(() => {
     _ = add_pages([home])
