@@ -13,7 +13,7 @@ data Diary {
   gap: DaysBetweenVisits,                  // what site1's owner has asked for
   failed_on: Map<Text, Set<Int>> = Map(),  // by url, since its last answer
   moved: Set<Text> = Set(),
-  last_report: Map<Text, Int> = Map(),
+  last_report: Map<Text, Int> = Map(),         // the latest day, whichever report came last
   handed_out: Map<Int, Set<Address>> = Map(),  // by day
 }
 
@@ -37,7 +37,7 @@ fn send_report(edit state: State, edit diary: Diary, edit rng: random.Rng, today
   }
 
   catalog.record(edit state, report, today) catch :bad_target { return }
-  diary.last_report[url] = today
+  diary.last_report[url] = max(diary.last_report.get(url) else today, today)
   if report is :failed(_) { return diary.failed_on.get_or_insert(url, Set()).add(today) }
 
   diary.failed_on[url] = Set()
@@ -45,6 +45,16 @@ fn send_report(edit state: State, edit diary: Diary, edit rng: random.Rng, today
   if report is :changed(_) {
     expect state.pages.get(at) is some(page) and page.interval <= interval_before
   }
+}
+
+// A page that's added waits for its pace from any day in the diary, and no longer.
+fn add_page(edit state: State, diary: Diary, url: Str, today: Int) {
+  if not catalog.add(edit state, url, today) { return }
+  at = address.parse(url) else panic("it's a web address")
+  var days = diary.handed_out.filter_map((day, list) => if list.has(at) { some(day) } else { none })
+  if diary.last_report.get(url) is some(day) { days.push(day) }
+  due = if days.max() is some(last) { max(last + diary.gap_on(at.site), today) } else { today }
+  expect state.pages.get(at)?.due_at(state.pace(at.site)) == due
 }
 
 // This forgets all but the days on which the page was handed out and reported on.
@@ -104,7 +114,7 @@ fn play(seed: u64, deletes: Bool = false) -> Bool {
 
     before = copy state
     match rng.below(if deletes { 5 } else { 4 }) {
-      0 => _ = catalog.add(edit state, pick_url(edit rng), today)
+      0 => add_page(edit state, diary, pick_url(edit rng), today)
       1 => ask_for_list(edit state, edit diary, today)
       4 => delete_page(edit state, edit diary, pick_url(edit rng))
       else => for _ in 0..4 { send_report(edit state, edit diary, edit rng, today) }

@@ -168,6 +168,11 @@ pub fn State.site_limit(self, name: Str) -> SiteLimit {
   min(@site(name).own_limit else @limits.site_limit, @pace(name).pages_per_day)
 }
 
+// This has an answer for any address, whether or not there's a page at it.
+pub fn State.last_days(self, at: Address) -> LastDays {
+  @pages.read(at, page => page.last_days()) else @deleted.get(at) else LastDays {}
+}
+
 pub fn State.is_listed(self, at: Address, day: Day) -> Bool { @visits.has((day, at.site, at.url)) }
 
 pub fn State.is_closed(self, day: Int) -> Bool { @dropped.has(day) }
@@ -208,6 +213,11 @@ pub State is saved_state.Stored {
       tx.keeps_rule("a page gains one failed day a day, and expires only on such a day", is_earned)
     proved require kept_earned
 
+    keeps_days = pages.all_changes(before.pages, (at, _, _) => keeps_last_days(before, after, at))
+      and deleted.all_changes(before.deleted, (at, _, _) => keeps_last_days(before, after, at))
+    kept_days = tx.keeps_rule("an address keeps its last listing and its last report", keeps_days)
+    proved require kept_days
+
     within_limits = visits.all_changes(before.visits, ((day, name, _), _, position) => {
       if position is none { return day < today and after.is_closed(day) }
       not before.is_closed(day)
@@ -242,6 +252,10 @@ pub State is saved_state.Stored {
       message: "You have claimed too many sites.",
     )
   }
+}
+
+pub fn keeps_last_days(before: State, after: State, at: Address) -> Bool {
+  after.last_days(at).keeps(before.last_days(at))
 }
 
 fn has_earned_its_failures(before: Page, after: Page, today: Day) -> Bool {

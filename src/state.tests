@@ -1,6 +1,7 @@
 // These tests break each rule in `State.rules` on purpose. The routes never do, so nothing else
 // would notice if a rule were weakened or removed.
 const home = Address { site: "ann.example", url: "https://ann.example/" }
+const seen = Address { site: "ann.example", url: "https://ann.example/seen" }
 const gone = Address { site: "ann.example", url: "https://ann.example/gone" }
 
 // Returns whether the rules let someone with this role make the edit.
@@ -8,6 +9,8 @@ fn is_allowed(role: Int, make_edit: fn(edit State)) -> Bool {
   var before = State {}
   before.sites.insert(home.site, Site())
   before.pages.insert(home, Page(0))
+  before.pages.insert(seen, seen_on(-5, -3))
+  before.deleted.insert(gone, LastDays { listed: -5, reported: -3 })
   for day in [-1, 0] { before.list(day, 1) }
   before.dropped.insert(-2, 1)
   var after = copy before, tx = saved_state.fake_tx("ann", Moment.epoch(), role)
@@ -23,8 +26,9 @@ test "only the keeper changes limits, pages and sites" {
   expect not is_allowed(0, state => state.pages.remove(home))
   expect is_allowed(keeper_role, state => state.sites.insert("bo.example", Site()))
   expect not is_allowed(0, state => state.sites.insert("bo.example", Site()))
-  expect is_allowed(keeper_role, state => state.deleted.put(gone, LastDays { listed: 0 }))
-  expect not is_allowed(0, state => state.deleted.put(gone, LastDays { listed: 0 }))
+  days = LastDays { listed: 0, reported: 0 }
+  expect is_allowed(keeper_role, state => state.deleted.put(gone, days))
+  expect not is_allowed(0, state => state.deleted.put(gone, days))
 }
 
 test "every page has a site" {
@@ -52,6 +56,29 @@ test "a page gains one failed day a day, and expires only on such a day" {
   expired = failed_on([-40, -30, -20, -10, 0])
   expect has_earned_its_failures(failed_on([-40, -30, -20, -10]), expired, 0)
   expect not has_earned_its_failures(failed_on([-4, -3, -2, -1, 0]), expired, 1)
+}
+
+fn seen_on(listed: Day, reported: Day) -> Page {
+  var page = Page(-100)
+  page.record_listing(listed)
+  page.record_unchanged(reported)
+  page
+}
+
+test "an address keeps its last listing and its last report" {
+  (listed, reported, is_kept) = each((-5, -3, true), (0, 0, true), (-6, -3, false), (-5, -4, false))
+  expect is_kept
+    == is_allowed(keeper_role, state => state.pages.put(seen, seen_on(listed, reported)))
+  expect is_kept
+    == is_allowed(keeper_role, state => state.pages.put(gone, seen_on(listed, reported)))
+  expect is_kept == is_allowed(keeper_role, state => {
+    state.pages.remove(seen)
+    state.deleted.put(seen, LastDays { listed, reported })
+  })
+
+  expect not is_allowed(keeper_role, state => state.pages.remove(seen))
+  expect not is_allowed(keeper_role, state => state.pages.put(gone, Page(0)))
+  expect not is_allowed(keeper_role, state => state.deleted.remove(gone))
 }
 
 fn State.list(edit self, day: Day, count: Int) {
