@@ -28,7 +28,8 @@
   is dated when it arrives, and may be about any known page, listed or not.
 - A page's second failure in a day is ignored, and so is one after it answered that day. A second
   change in a day doesn't halve its interval again.
-- If the clock is set back, a page that was listed or visited on a later date waits for that date.
+- If the clock is set back, a page that was listed or visited on a later date waits for that date,
+  even if it's reported on or deleted meanwhile.
 - Asking for a list drops the oldest one from before yesterday, and closes its day. If the clock is
   then set back to a closed day, the list is empty until that day is over.
 - A listed page uses up that day's room, and counts as a visit for an owner's pace, even if it's

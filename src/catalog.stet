@@ -9,7 +9,7 @@ import ./report_rules {
   site_follows,
 }
 import ./site { Site }
-import ./state { State }
+import ./state { keeps_last_days, State }
 
 // Why one item of a batch was left out. A refused item changes nothing.
 pub type Refusal = bad_url | unknown_page | bad_target
@@ -28,6 +28,8 @@ pub fn Report.url(self) -> Str {
 
 // Returns whether the page is new.
 pub fn add(edit state: State, url: Str, today: Day) -> Bool {
+  claim every at: Address { keeps_last_days(old state, state, at) }
+
   at = address.parse(url) else fail Refusal.bad_url
   add_or_recheck(edit state, at, Page(today), today)
 }
@@ -52,6 +54,8 @@ fn add_or_recheck(edit state: State, at: Address, take new: Page, today: Day) ->
   claim every name: Text {
     identical(state.sites.row(name), (old state).sites.row(name)) or not (old state).sites.has(name)
   }
+
+  claim every other: Address { keeps_last_days(old state, state, other) }
 
   if state.pages.update(at, page => page.ask_for_recheck(today)) { return false }
   if not state.sites.has(at.site) { state.sites.insert(at.site, Site()) }
@@ -109,7 +113,8 @@ pub fn record(edit state: State, report: Report, today: Day) {
     }
   }
 
-  // This one holds of a whole batch too, which is what `State.rules` sees.
+  // These two hold of a whole batch too, which is what `State.rules` sees.
+  claim every at: Address { keeps_last_days(old state, state, at) }
   claim every at: Address { is_one_days_work(old state, state, at, today) }
 
   // Whichever report comes first, a failure is a strike if its site answers that day.
@@ -150,11 +155,13 @@ pub fn record(edit state: State, report: Report, today: Day) {
     }
   }
 
+  prove page.last_days().keeps((old state).last_days(at))
   has_answered = report is not :failed(_)
   if has_answered { site.record_answer(today) }
   if has_answered and was_failing { site.record_recovery(today) }
   state.sites.put(at.site, site)
   state.pages.put(at, page)
+  prove every other: Address { keeps_last_days(old state, state, other) }
   if has_answered { weigh_todays_failures(edit state, at.site, today) }
 }
 
@@ -168,6 +175,7 @@ fn weigh_todays_failures(edit state: State, name: Str, today: Day) {
   }
 
   claim every at: Address { at.site != name or not is_unweighed(state, at, today) }
+  claim every at: Address { state.last_days(at) == (old state).last_days(at) }
 
   site = state.site(name)
   failed = state.pages.all_with_key(it => it.unweighed, (name, today)).keys()

@@ -34,7 +34,7 @@ pub type Page {
   // How many listings in a row got no report, not counting the latest, which still may.
   pub readonly misses: Int = 0,
 
-  // From before the address was deleted. These only put off its visits.
+  // From before the address was deleted, or the clock was set back. These only put off its visits.
   pub readonly earlier: LastDays = LastDays {},
 }
   claim (@standing is :moved) == (@moved_to is not none)
@@ -110,6 +110,7 @@ pub fn Page.record_moved(edit self, today: Day, to: Str) {
   claim @standing is :moved and @moved_to is some(target) and target == to
   claim @interval == old @interval and @failed_days() == 0 and @last_visit == today
 
+  @keep_later_report(today)
   if not @has_moved_to(to) { @since = today }
   @standing = :moved
   @moved_to = to
@@ -310,6 +311,7 @@ fn Page.put_off_recheck(edit self, today: Day) {
 }
 
 fn Page.record_answer(edit self, today: Day) {
+  @keep_later_report(today)
   if @standing is not :live { @since = today }
   @standing = :live
   @moved_to = none
@@ -318,4 +320,9 @@ fn Page.record_answer(edit self, today: Day) {
   @misses = 0
   @last_answer = today
   @due = today + @interval
+}
+
+// An answer replaces `last_visit`, which is after today if the clock has been set back.
+fn Page.keep_later_report(edit self, today: Day) {
+  if @last_visit is some(last) and last > today { @earlier.reported = @last_days().reported }
 }

@@ -11,7 +11,7 @@ import ./catalog { Refusal, Report }
 import ./page { Page, Standing }
 import ./paging { Paging }
 import ./report_rules { is_one_days_work }
-import ./state { database, State }
+import ./state { database, keeps_last_days, State }
 
 pub fn add_routes(edit router: http.Router<Text>) {
   router.read("GET /page", show_page)
@@ -36,18 +36,25 @@ data Added is Json { added: Int = 0, known: Int = 0, refused: List<Refused> = []
 
 fn add_pages(caller: Staff<Text>, request: Request, new: NewPages) -> Response {
   database.write(request, caller, (state, tx) => {
-    var reply = Added {}
-    for url in new.urls {
-      is_new = catalog.add(edit state, url, day_of(tx.now)) catch reason {
-        reply.refused.push(Refused { url, reason })
-        continue
-      }
+    http.json_of(200, add_all(edit state, new.urls, day_of(tx.now)))
+  })
+}
 
-      if is_new { reply.added += 1 } else { reply.known += 1 }
+fn add_all(edit state: State, urls: [Text], today: Day) -> Added {
+  claim every at: Address { keeps_last_days(old state, state, at) }
+  claim every at: Address { is_one_days_work(old state, state, at, today) }
+
+  var reply = Added {}
+  for url in urls {
+    is_new = catalog.add(edit state, url, today) catch reason {
+      reply.refused.push(Refused { url, reason })
+      continue
     }
 
-    http.json_of(200, reply)
-  })
+    if is_new { reply.added += 1 } else { reply.known += 1 }
+  }
+
+  reply
 }
 
 data Reports is Json { reports: List<Report> }
@@ -71,6 +78,7 @@ fn record_all(edit state: State, reports: [Report], today: Day) -> List<Refused>
     deleted: state.deleted,
   })
 
+  claim every at: Address { keeps_last_days(old state, state, at) }
   claim every at: Address { is_one_days_work(old state, state, at, today) }
 
   var refused = List<Refused>()

@@ -2,6 +2,7 @@
 import ./address { Address }
 import ./calendar { Day }
 import ./catalog { Report }
+import ./last_days { LastDays }
 import ./page { Page, worsens_in_order, worsens_on_evidence }
 import ./site { Site }
 import ./state { State }
@@ -23,7 +24,8 @@ pub spec fn page_follows(
   was = before.pages.row(at) else return false
   page = after.pages.row(at) else return false
   site = after.sites.row(at.site) else return false
-  match report {
+  is_dated = page.last_days().keeps(LastDays { reported: today })
+  is_dated and match report {
     :changed(_) =>
       has_answered(page, today) and page.standing is :live and page.interval <= was.interval
     :unchanged(_) =>
@@ -110,6 +112,7 @@ spec fn keeps_its_record(was: Page, page: Page) -> Bool {
   page.interval == was.interval
     and page.trouble?.streak == was.trouble?.streak
     and page.last_listed == was.last_listed
+    and page.earlier == was.earlier
     and page.last_visit == was.last_visit
     and page.moved_to == was.moved_to
 }
