@@ -171,12 +171,46 @@ test "a move to a known page leaves that page alone" with scenarios {
 }
 
 test "a move to nowhere, or to the same page, is refused" with scenarios {
-  to = each("nonsense", "https://ann.example/#top")
+  to = each(
+    "nonsense",
+    "https://ann.example/#top",
+    "gemini://",
+    "/new",
+    "mailto:ann@ann.example",
+    "javascript://ann.example/x",
+  )
   with_server(() => {
     _ = add_pages([home])
     before = get_page(home).body
     expect report_move(home, to).text_at("refused.0.reason") == "bad_target"
     expect get_page(home).body == before
+  })
+}
+
+test "a page that moves off the web is retired and rechecked, and its target isn't added"
+    with scenarios {
+  with_server(() => {
+    _ = add_pages([home])
+    expect report_move(home, "Gemini://capsule.example/Home").int_at("recorded") == 1
+    list = keeper().get("/retired")
+    expect urls_in(list) == [home] and list.text_at("pages.0.standing") == "moved"
+    expect list.text_at("pages.0.moved_to") == "Gemini://capsule.example/Home"
+    expect keeper().get("/sites/ann.example").text_at("last_answer") == "2027-03-01"
+    expect keeper().get("/sites/capsule.example").status() == 404
+
+    for day in 1..=60 {
+      pass_days(1)
+      expect urls_in(ask_for_list()) == if day == 60 { [home] } else { [] }
+    }
+
+    _ = report("unchanged", [home])
+    expect get_page(home).text_at("standing") == "live" and retired().is_empty()
+  })
+}
+
+test "an address off the web can't be added" with scenarios {
+  with_server(() => {
+    expect add_pages(["gemini://ann.example/"]).text_at("refused.0.reason") == "bad_url"
   })
 }
 
