@@ -154,3 +154,24 @@ test "an address keeps its last days through any number of deletions" {
   state.delete("unseen")
   expect state.deleted.size() == 0
 }
+
+test "a move to any gemini, gopher or ftp address retires the page, and adds nothing" (
+  is_upper: [Bool; 6],
+  rest: Text,
+) {
+  var to = ""
+  for i, letter in each("gemini", "gopher", "ftp").bytes {
+    to.add("{Char(if is_upper[i] { letter.upper_ascii() } else { letter })}")
+  }
+
+  to.add("://{each("a", "Capsule.example:1965", "[::1]")}")
+  to.add(each("", "/{rest}", "?{rest}", "#{rest}"))
+  var state = with_pages("old")
+  record(edit state, :moved(Moved { url: url_of("old"), to }), 1) catch :bad_target {
+    expect to.size > 2_000
+    return
+  }
+
+  expect state.page("old").is_retired() and state.page("old").has_moved_to(to)
+  expect state.site("a").last_answer == 1 and state.pages.size() == 1 and state.sites.size() == 1
+}

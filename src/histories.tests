@@ -28,15 +28,21 @@ fn send_report(edit state: State, edit diary: Diary, edit rng: random.Rng, today
   at = address.parse(url) else panic("it's a web address")
   interval_before = state.pages.get(at)?.interval else return
 
+  to = pick_url(edit rng).replace("https", ["https", "https", "gemini", "FTP"][rng.below(4)])
+
   // Some pages mostly fail, so that they get as far as expiring.
   report: Report = match rng.below(if url.ends_with("/0") { 4 } else { 40 }) {
     0 => :changed(Visited { url })
     1 => :unchanged(Visited { url })
-    2 => :moved(Moved { url, to: pick_url(edit rng) })
+    2 => :moved(Moved { url, to })
     else => :failed(Visited { url })
   }
 
-  catalog.record(edit state, report, today) catch :bad_target { return }
+  catalog.record(edit state, report, today) catch :bad_target {
+    expect to == url
+    return
+  }
+
   diary.last_report[url] = max(diary.last_report.get(url) else today, today)
   if report is :failed(_) { return diary.failed_on.get_or_insert(url, Set()).add(today) }
 
@@ -67,7 +73,7 @@ fn delete_page(edit state: State, edit diary: Diary, url: Str) {
 fn ask_for_list(edit state: State, edit diary: Diary, today: Int) {
   proposed = planner.propose(state, today)
   list = daily_list.hand_out(edit state, proposed, today)
-  expect Set.of(list).size == list.size
+  expect Set.of(list).size == list.size and list.all(at => at.url.starts_with("https://"))
 
   for at in list {
     if diary.last_report.get(at.url) is some(day) { expect today - day >= diary.gap_on(at.site) }
