@@ -3,8 +3,6 @@
 ## Open questions about the spec
 - **How does a site without https verify its owner?** Here it can't, since the address of the owner's
   file is always https.
-- **Should a move to an address that can't be stored retire the page?** Here a move to `gemini://`,
-  say, is refused. The page stays in the index, and keeps being listed.
 
 ## Rules that must always hold
 1. A day's list never has more pages than the budget, however often I ask for it.
@@ -17,7 +15,9 @@
 5. A page that changed gets an interval no longer than it had before.
 6. Only I, and a site's verified owners, can change how often it's visited. An owner can only slow
    it down.
-7. The index is told to stop showing exactly the pages that have expired or moved.
+7. The index is told to stop showing exactly the pages that have expired or moved, wherever they
+   moved to.
+8. Only http and https addresses are ever on a daily list.
 
 ## Other rules
 - A site is a host name, even on a shared host.
@@ -56,7 +56,10 @@
 - A move adds its target, on any site, with the old page's interval, and due at once. A target
   that's already known keeps its own record, and gets another visit if it's retired. A move to the
   page's own address is refused.
-- An address is http or https, of up to 2,000 bytes, with no user name. Its fragment, usual port and
+- A move may also be to a `gemini://`, `gopher://` or `ftp://` address, in any letter case, of up to
+  2,000 bytes. That's kept as it was sent, and adds no page or site. Its host and port have to be
+  ones that a page's address could have, with no user name. What follows them may be anything.
+- A page's address is http or https, of up to 2,000 bytes, with no user name. Its fragment, usual port and
   dot segments are dropped, and its host is put in lower case. A non-ASCII host has to be in punycode.
 - Deleting a page also takes it off the retired list. Its site, with its limit and claims, stays.
 - The days on which a deleted address was last listed and reported on are kept, with no time limit.

@@ -34,3 +34,33 @@ test "a stored address parses to itself" (host: Text, rest: Text) {
   text = each("https://ann.example/{rest}", "http://{host}/{rest}")
   if parse(text) is some(stored) { expect parse(stored.url) == stored }
 }
+
+test "an address off the web has one of three schemes, and then a host" {
+  expect is_off_the_web(each("gemini://a", "GOPHER://a.example:70/7/find\tme", "fTp://a/b c\\d"))
+  expect not is_off_the_web(
+    each(
+      "",
+      "gemini",
+      "gemini:a.example",
+      "gemini:/a.example",
+      "gemini://",
+      "gemini:///a.example",
+      "gemini://?a",
+      "gemini://#a",
+      "gemini://:1965/",
+      "gemini:// ",
+      "gemini://a b/",
+      " gemini://a.example/",
+      "ftp://me@a.example/",
+      "ftps://a.example/",
+      "sftp://a.example/",
+      "https://a.example/",
+      "javascript:gemini://a.example/",
+    )
+  )
+}
+
+test "an address off the web may have 2,000 bytes, as it's sent" {
+  longest = "gemini://ann.example/a" + "é".repeat(989)
+  expect longest.size == 2_000 and is_off_the_web(longest) and not is_off_the_web(longest + "a")
+}

@@ -6,7 +6,7 @@ import ./last_days { LastDays }
 import ./page { Page }
 import ./report_rules {
   can_be_recorded, is_left_alone, is_one_days_work, is_reweighed, is_unweighed, page_follows,
-  site_follows,
+  site_follows, web_target,
 }
 import ./site { Site }
 import ./state { keeps_last_days, State }
@@ -52,7 +52,8 @@ fn add_or_recheck(edit state: State, at: Address, take new: Page, today: Day) ->
     }
 
   claim every name: Text {
-    identical(state.sites.row(name), (old state).sites.row(name)) or not (old state).sites.has(name)
+    identical(state.sites.row(name), (old state).sites.row(name))
+      or (name == at.site and not (old state).sites.has(name))
   }
 
   claim every other: Address { keeps_last_days(old state, state, other) }
@@ -113,6 +114,17 @@ pub fn record(edit state: State, report: Report, today: Day) {
     }
   }
 
+  // Only a move to a web address adds anything.
+  claim every at: Address {
+    if state.pages.has(at) and not (old state).pages.has(at) { web_target(report) == at }
+  }
+
+  claim every name: Text {
+    if state.sites.has(name) and not (old state).sites.has(name) {
+      web_target(report)?.site == name
+    }
+  }
+
   // These two hold of a whole batch too, which is what `State.rules` sees.
   claim every at: Address { keeps_last_days(old state, state, at) }
   claim every at: Address { is_one_days_work(old state, state, at, today) }
@@ -137,8 +149,7 @@ pub fn record(edit state: State, report: Report, today: Day) {
   match report {
     :changed(_) => page.record_changed(today)
     :unchanged(_) => page.record_unchanged(today)
-    :moved(moved) => {
-      target = address.parse(moved.to) else fail Refusal.bad_target
+    :moved(moved) => if address.parse(moved.to) is some(target) {
       if target == at { fail Refusal.bad_target }
 
       // Only a new move is followed, or two pages that point at each other would be due every day.
@@ -147,6 +158,9 @@ pub fn record(edit state: State, report: Report, today: Day) {
       }
 
       page.record_moved(today, target.url)
+    } else {
+      if not address.is_off_the_web(moved.to) { fail Refusal.bad_target }
+      page.record_moved(today, moved.to)
     }
     :failed(_) => {
       // A retired page is expected to fail, so that says nothing about its site.

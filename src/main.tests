@@ -459,7 +459,7 @@ test "an owner's pace is kept when a visit's report is lost or refused" with sce
     _ = ann.put(pace_path, `{"days_between_visits":30}`)
     expect urls_in(ask_for_list()) == [home]
     if is_refused {
-      expect report_move(home, "gemini://ann.example/").int_at("recorded") == 0
+      expect report_move(home, "mailto:ann@ann.example").int_at("recorded") == 0
     }
 
     // It's still to visit today.

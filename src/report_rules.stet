@@ -10,7 +10,17 @@ import ./state { State }
 pub spec fn can_be_recorded(state: State, report: Report) -> Bool {
   at = address.parse(report.url()) else return false
   :moved(moved) = report else return state.pages.has(at)
-  state.pages.has(at) and address.parse(moved.to) is some(target) and target != at
+  state.pages.has(at)
+    and if web_target(report) is some(target) {
+      target != at
+    } else {
+      address.is_off_the_web(moved.to)
+    }
+}
+
+pub spec fn web_target(report: Report) -> Address? {
+  :moved(moved) = report else return none
+  address.parse(moved.to)
 }
 
 // The page that the report is about, which is at `at`.
@@ -33,9 +43,12 @@ pub spec fn page_follows(
     :moved(moved) => has_answered(page, today)
       and page.standing is :moved
       and page.interval == was.interval
-      and address.parse(moved.to) is some(target)
-      and page.moved_to == some(target.url)
-      and (after.pages.has(target) or was.has_moved_to(target.url))
+      and if web_target(report) is some(target) {
+        page.moved_to == some(target.url)
+          and (after.pages.has(target) or was.has_moved_to(target.url))
+      } else {
+        page.moved_to == some(moved.to)
+      }
     :failed(_) => page.interval == was.interval
       and not page.is_first_visit_on(today)
       and worsens_fairly(was, page, today, site)
