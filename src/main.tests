@@ -379,6 +379,34 @@ test "the crawler is sent to a site's file once, however many members claim the 
   })
 }
 
+// Expects this scheme wherever the address of the site's file is shown. The owner has one claim.
+fn expect_file_at(scheme: Str, site: Str, owner: scenarios.TestClient) {
+  url = "{scheme}://{site}/.well-known/freshness-keeper.txt"
+  expect keeper().get("/proofs").text_at("proofs.0.url") == url
+  claims = owner.get("/claims")
+  expect claims.text_at("claims.0.publish_at") == url
+  expect claims.json_at("claims.0.is_verified") == "true"
+  expect owner.put("/claims/{site}", "").text_at("publish_at") == url
+  expect owner.put("/claims/{site}/pace", "\{}").text_at("publish_at") == url
+}
+
+test "a site's file is at http while all its pages are, and its owner stays verified"
+    with scenarios {
+  with_server(() => {
+    urls: List<Text> = ["http://old.example/", "http://old.example/a"]
+    _ = add_pages(urls)
+    ann = sign_up("ann")
+    _ = report_proof("old.example", claim_site(ann, "old.example"))
+    expect_file_at("http", "old.example", ann)
+    _ = add_pages(["https://old.example/b"])
+    expect_file_at("https", "old.example", ann)
+    _ = report_move("https://old.example/b", urls[1])
+    expect_file_at("http", "old.example", ann)
+    for url in urls { _ = delete_page(url) }
+    expect_file_at("https", "old.example", ann)
+  })
+}
+
 type Claiming = absent | waiting | verified
 
 test "the parts of the crawler's list of files have each claimed site once" (
