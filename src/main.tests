@@ -407,6 +407,46 @@ test "a site's file is at http while all its pages are, and its owner stays veri
   })
 }
 
+type Fate = absent | live | doubtful | expired | moved | deleted | revived
+
+test "a site's file is at http exactly when it has pages that aren't retired, and all of them are" (
+  fates: [Fate; 4],
+) with scenarios {
+  with_server(() => {
+    urls = [
+      "http://a.example/", "http://a.example:81/", "https://a.example/", "https://a.example:80/",
+    ]
+    _ = add_pages(["http://a.example.net/", "https://b.a.example/", "http://a.example/witness"])
+    for i, url in urls {
+      if fates[i] is not :absent { _ = add_pages([url]) }
+    }
+
+    for round in 0..5 {
+      _ = report("unchanged", ["http://a.example/witness"])
+      for i, url in urls {
+        if fates[i] is :expired or (fates[i] is :doubtful and round < 2) {
+          _ = report("failed", [url])
+        }
+      }
+
+      pass_days(8)
+    }
+
+    _ = delete_page("http://a.example/witness")
+    for i, url in urls {
+      if fates[i] is :moved | :revived { _ = report_move(url, "gemini://a.example/") }
+      if fates[i] is :revived { _ = report("changed", [url]) }
+      if fates[i] is :deleted { _ = delete_page(url) }
+    }
+
+    ann = sign_up("ann")
+    _ = report_proof("a.example", claim_site(ann, "a.example"))
+    is_shown = fates.map(fate => fate is :live | :doubtful | :revived)
+    is_http = is_shown[..2].has(true) and not is_shown[2..].has(true)
+    expect_file_at(if is_http { "http" } else { "https" }, "a.example", ann)
+  })
+}
+
 type Claiming = absent | waiting | verified
 
 test "the parts of the crawler's list of files have each claimed site once" (
