@@ -1,8 +1,7 @@
 # Notes
 
 ## Open questions about the spec
-- **How does a site without https verify its owner?** Here it can't, since the address of the owner's
-  file is always https.
+None.
 
 ## Rules that must always hold
 1. A day's list never has more pages than the budget, however often I ask for it.
@@ -67,6 +66,8 @@
   owners' pace as it now stands or else for a day. If it's on today's list with no report, it gets
   that place back. Otherwise it's a new page, so a move's target has the moved page's interval.
 - Anyone may join, up to 100,000 members, and claim up to 100 of the known sites.
+- A site's file is at `http://` while it has a page that isn't retired and every such page is http,
+  and otherwise at `https://`. A change of that address verifies nobody, and unverifies nobody.
 - `GET /proofs` has each claimed site once, and calls it verified when none of its claims is waiting.
 - An owner may ask for up to 365 days between a page's visits, and as few as one page a day. A field
   that's left out asks for nothing. With several owners the slowest request wins, and one applies

@@ -20,16 +20,19 @@ pub fn add_routes(edit router: http.Router<Text>) {
   router.write("PUT /proofs/:host", record_proof)
 }
 
-fn proof_url(site: Str) -> Text { "https://{site}/.well-known/freshness-keeper.txt" }
+fn proof_url(state: State, site: Str) -> Text {
+  scheme = if state.is_http_only(site) { "http" } else { "https" }
+  "{scheme}://{site}/.well-known/freshness-keeper.txt"
+}
 
 data ClaimView is Json { site: Text, code: Text, publish_at: Text, is_verified: Bool, pace: Pace }
 data ClaimViews is Json { claims: List<ClaimView> }
 
-fn view(site: Str, stored: Claim) -> ClaimView {
+fn view(state: State, site: Str, stored: Claim) -> ClaimView {
   ClaimView {
     site,
     code: stored.code,
-    publish_at: proof_url(site),
+    publish_at: proof_url(state, site),
     is_verified: stored.is_verified,
     pace: stored.pace,
   }
@@ -38,7 +41,7 @@ fn view(site: Str, stored: Claim) -> ClaimView {
 fn list_own_claims(caller: SignedIn<Text>, request: Request) -> ClaimViews {
   database.read(request, state => {
     own = state.claims.all_with_key(it => it.member, caller.id).to_list()
-    ClaimViews { claims: own.map((((site, _), stored)) => view(site, stored)) }
+    ClaimViews { claims: own.map((((site, _), stored)) => view(state, site, stored)) }
   })
 }
 
@@ -49,7 +52,7 @@ fn claim_site(caller: SignedIn<Text>, request: Request, host: Str) -> Response {
     _ = error.found(state.sites.get(site))
     stored = state.claims.get((site, tx.user_id)) else Claim { code: "freshness-{tx.new_id()}" }
     state.claims.put((site, tx.user_id), stored)
-    http.json_of(200, view(site, stored))
+    http.json_of(200, view(state, site, stored))
   })
 }
 
@@ -69,7 +72,7 @@ fn set_pace(caller: SignedIn<Text>, request: Request, host: Str, pace: Pace) -> 
     if not stored.is_verified { fail error.forbidden(code: "not_verified") }
     stored.pace = pace
     state.claims.put((site, tx.user_id), stored)
-    http.json_of(200, view(site, stored))
+    http.json_of(200, view(state, site, stored))
   })
 }
 
@@ -85,7 +88,7 @@ fn list_proofs(_: Staff<Text>, request: Request, paging: Paging) -> ProofsToRead
       claim_count = state.claims.count_under(site)
       if claim_count == 0 { return none }
       is_verified = state.claims.count_by(it => it.verified, site) == claim_count
-      ProofToRead { site, url: proof_url(site), is_verified }
+      ProofToRead { site, url: proof_url(state, site), is_verified }
     })
 
     ProofsToRead { proofs: found.items, next: found.next }

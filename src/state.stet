@@ -19,6 +19,9 @@ pub data PageIndexes {
   // The pages that aren't retired, by site and whether they've ever answered. Then it's fewest
   // fruitless visits first, and then the latest to answer, or else to be added.
   health: store.Index<(Text, Int, Int, Int)>,
+
+  // Those of them that are http, by site.
+  http: store.Index<Text>,
 }
 
 pub PageIndexes is store.Indexes<Address, Page> {
@@ -27,6 +30,7 @@ pub PageIndexes is store.Indexes<Address, Page> {
     @due.add((at.site, page.due_at(Pace {})))
     if page.is_retired() { return @retired.add(at.url) }
 
+    if at.url.starts_with("http://") { @http.add(at.site) }
     has_answered = page.last_answer is not none
     @health.add(
       (at.site, Int(has_answered), page.fruitless_visits(), -(page.last_answer else page.since))
@@ -166,6 +170,12 @@ pub fn State.site_limit(self, name: Str) -> SiteLimit {
   claim @allows_pages(name, result) and not @allows_pages(name, result + 1)
 
   min(@site(name).own_limit else @limits.site_limit, @pace(name).pages_per_day)
+}
+
+// Whether the site has pages that aren't retired, and none of those is https.
+pub fn State.is_http_only(self, name: Str) -> Bool {
+  count = @pages.count_by(it => it.http, name)
+  count > 0 and count == @pages.all_by(it => it.health).under(name).count()
 }
 
 // This has an answer for any address, whether or not there's a page at it.
