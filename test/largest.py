@@ -22,7 +22,7 @@ def call(method, path, body=None, token=TOKEN):
     request = urllib.request.Request(os.environ["URL"] + path, data, headers, method=method)
     began = time.monotonic()
     with urllib.request.urlopen(request, timeout=60) as reply:
-        answer = json.load(reply)
+        answer = None if reply.status == 204 else json.load(reply)
     route = f"{method} /{path.partition('?')[0].split('/')[1]}"
     slowest[route] = max(slowest[route], time.monotonic() - began)
     return answer
@@ -109,6 +109,41 @@ def crowd():
         server.kill()
 
 
+def tidy():
+    """Deletes and adds the longest pages of a large http site, and moves them off the web."""
+    urls = [f"http://old.example/{i}/" for i in range(PAGES)]
+    longest = urls[:BATCH] = [url.ljust(LONGEST_URL, "a") for url in urls[:BATCH]]
+    server = start("tidy")
+    try:
+        call("PUT", "/limits", {"daily_budget": BUDGET, "site_limit": 1_000})
+        send_batches("/pages", "urls", urls)
+        session = call("POST", "/join", {"name": "ann", "password": "a long password"})["token"]
+        owned = call("PUT", "/claims/old.example", token=session)
+        assert owned["publish_at"].startswith("http://")
+        call("PUT", "/proofs/old.example", {"text": owned["code"]})
+        call("PUT", "/claims/old.example/pace", {"days_between_visits": 30}, session)
+        send_batches("/reports", "reports", [{"url": url, "outcome": "changed"} for url in longest])
+        due = call("GET", f"/page?url={longest[-1]}")["due"]
+        for url in longest:
+            call("DELETE", f"/page?url={url}")
+
+        server.kill()
+        server.wait()
+        server = start("tidy")
+        assert call("POST", "/pages", {"urls": longest})["added"] == BATCH
+        assert call("GET", f"/page?url={longest[-1]}")["due"] == due
+        listed = {page["url"] for page in call("POST", "/today")["pages"]}
+        assert len(listed) == 1_000 and listed.isdisjoint(longest)
+
+        to = "gemini://old.example/".ljust(LONGEST_URL, "b")
+        send_batches("/reports", "reports", [{"url": url, "outcome": "moved", "to": to} for url in longest])
+        assert count_retired() == BATCH
+        assert call("GET", "/proofs")["proofs"][0]["url"] == owned["publish_at"]
+        assert call("GET", "/claims", token=session)["claims"][0]["publish_at"] == owned["publish_at"]
+    finally:
+        server.kill()
+
+
 for site_count in (10, 100, PAGES):
     crawl(site_count)
     print(f"{site_count} sites:", {route: round(took, 2) for route, took in slowest.items()})
@@ -116,3 +151,7 @@ for site_count in (10, 100, PAGES):
 
 crowd()
 print(f"{OWNERS} owners:", {route: round(took, 2) for route, took in slowest.items()})
+slowest.clear()
+
+tidy()
+print("one http site:", {route: round(took, 2) for route, took in slowest.items()})
