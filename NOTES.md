@@ -52,14 +52,15 @@ None.
 - A site whose every page is a 404 is treated as asleep too.
 - A site's first answer of the day weighs all its failures of that day at once. After some 200,000
   of them, that's too much work, and the batch gets a 422.
-- A move adds its target, on any site, with the old page's interval, and due at once. A target
-  that's already known keeps its own record, and gets another visit if it's retired. A move to the
-  page's own address is refused.
+- A move adds its target, on any site, with the old page's interval, and due at once unless it has
+  to wait from before a deletion. A target that's already known keeps its own record, and gets
+  another visit if it's retired. A move to the page's own address is refused.
 - A move may also be to a `gemini://`, `gopher://` or `ftp://` address, in any letter case, of up to
   2,000 bytes. That's kept as it was sent, and adds no page or site. Its host and port have to be
   ones that a page's address could have, with no user name. What follows them may be anything.
-- A page's address is http or https, of up to 2,000 bytes, with no user name. Its fragment, usual port and
-  dot segments are dropped, and its host is put in lower case. A non-ASCII host has to be in punycode.
+- A page's address is http or https, of up to 2,000 bytes, with no user name. Its fragment, usual
+  port and dot segments are dropped, and its host is put in lower case. A non-ASCII host has to be
+  in punycode.
 - Deleting a page also takes it off the retired list. Its site, with its limit and claims, stays.
 - The days on which a deleted address was last listed and reported on are kept, with no time limit.
   When it comes back, by `POST /pages` or as a move's target, it waits from the later of them, for its
