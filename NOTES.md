@@ -17,6 +17,13 @@ None.
 7. The index is told to stop showing exactly the pages that have expired or moved, wherever they
    moved to.
 8. Only http and https addresses are ever on a daily list.
+9. On a day's first list, a kind falls short of its share only if no other page of that kind could
+   have been listed.
+10. Shares never make a day's first list shorter, and never take a list past the budget, a site's
+    limit or an owner's pace.
+11. With every share at 0, a list has the same pages in the same order as it had before there were
+    shares.
+12. A place on the list keeps its kind all day, through reports, deletion and restarts.
 
 ## Other rules
 - A site is a host name, even on a shared host.
@@ -44,6 +51,16 @@ None.
 - A sleeping site gets only probes, so its due pages and rechecks wait, even if they've just been
   added. The probes alternate between pages that have answered before and pages that never have.
 - A witness shares the failing page's turn, so a site may get two pages before another gets one.
+  It's `retry` even if it's due itself, unless it was already ahead of the failing page.
+- A witness that steps 1 and 2 had no room for waits for step 3, even if `retry` has room left. It
+  then comes in its failing page's turn, and only in the request that listed that page.
+- The site's limit that step 1 cuts is the one that `GET /sites/:host` shows, so an owner's
+  `pages_per_day` is cut too.
+- Places that were handed out before there were kinds are `routine`.
+- The backlog counts a page as waiting even if a limit of 0 keeps it off the list, and counts a
+  retired page whose recheck is due. A listed page isn't waiting. A site that's asleep is counted
+  even if its pages have all been deleted, and one that has vanished isn't asleep.
+- `visits_per_day` is summed exactly, and half a hundredth is rounded up.
 - Where a page and its witness can't be visited on one day, an answer from the site between two
   failures is a *hint*. Four make the page doubtful, and twelve expire it. Hints start again whenever
   a failing page of that site recovers.
