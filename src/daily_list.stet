@@ -6,13 +6,14 @@ import server/http { Request, Response, Staff }
 import server/verbs { Verbs }
 import ./address { Address }
 import ./calendar { Day, date_of, day_of }
-import ./planner
+import ./kind { Kind }
+import ./planner { Pick }
 import ./ration { count_on }
-import ./state { database, State }
+import ./state { database, Place, State }
 
 pub fn add_routes(edit router: http.Router<Text>) { router.write("POST /today", show_today) }
 
-data ListedPage { url: Text, site: Text }
+data ListedPage { url: Text, site: Text, kind: Kind }
 data Today is Json { date: time.Date, daily_budget: Int, handed_out: Int, pages: List<ListedPage> }
 
 fn show_today(caller: Staff<Text>, request: Request) -> Response {
@@ -22,8 +23,8 @@ fn show_today(caller: Staff<Text>, request: Request) -> Response {
   proposed = database.read(request, state => planner.propose(state, day_of(now)))
   database.write(request, caller, (state, tx) => {
     today = day_of(tx.now)
-    pages =
-      hand_out(edit state, proposed, today).map(at => ListedPage { url: at.url, site: at.site })
+    listed = hand_out(edit state, proposed, today)
+    pages = listed.map(at => view(state, at, today))
     http.json_of(200, Today {
       date: date_of(today),
       daily_budget: state.limits.daily_budget,
@@ -33,9 +34,14 @@ fn show_today(caller: Staff<Text>, request: Request) -> Response {
   })
 }
 
+fn view(state: State, at: Address, today: Day) -> ListedPage {
+  place = state.visits.get((today, at.site, at.url)) else panic("a reply has only listed pages")
+  ListedPage { url: at.url, site: at.site, kind: place.kind }
+}
+
 // Adds those of `proposed` that today's list has room for, and returns the pages on it that still
 // need a visit.
-pub fn hand_out(edit state: State, proposed: [Address], today: Day) -> List<Address> {
+pub fn hand_out(edit state: State, proposed: [Pick], today: Day) -> List<Address> {
   claim result.size <= state.limits.daily_budget
   claim every at in result { state.allows_pages(at.site, count_on(result, at.site)) }
 
@@ -60,7 +66,7 @@ pub fn hand_out(edit state: State, proposed: [Address], today: Day) -> List<Addr
   }
 
   claim every at: Address { keeps_pace(old state, state, at, today) }
-  claim state.is_closed(today) or every at in proposed { is_settled(state, at, today) }
+  claim state.is_closed(today) or every pick in proposed { is_settled(state, pick.at, today) }
   claim identical(state, State {
     ..old state,
     pages: state.pages,
@@ -159,15 +165,15 @@ fn drop_oldest_list(edit state: State, today: Day) {
   _ = state.visits.remove_range(:under(oldest))
 }
 
-fn extend_list(edit state: State, proposed: [Address], today: Day) {
+fn extend_list(edit state: State, proposed: [Pick], today: Day) {
   proved require not state.is_closed(today)
   claim only_adds_visits(old state, state, today)
-  claim every at in proposed { is_settled(state, at, today) }
+  claim every pick in proposed { is_settled(state, pick.at, today) }
 
-  for at in proposed {
+  for pick in proposed {
     invariant only_adds_visits(old state, state, today)
 
-    add_if_room(edit state, at, today)
+    add_if_room(edit state, pick.at, pick.kind, today)
   }
 }
 
@@ -179,7 +185,7 @@ spec fn only_adds_visits(before: State, after: State, today: Day) -> Bool {
     }
 }
 
-fn add_if_room(edit state: State, at: Address, today: Day) {
+fn add_if_room(edit state: State, at: Address, kind: Kind, today: Day) {
   claim is_settled(state, at, today)
   claim every other: Address { keeps_pace(old state, state, other, today) }
 
@@ -188,7 +194,7 @@ fn add_if_room(edit state: State, at: Address, today: Day) {
   position = state.visits.count_under(today)
   if position < state.limits.daily_budget
       and state.visits.count_under((today, at.site)) < state.site_limit(at.site) {
-    state.visits.insert((today, at.site, at.url), position)
+    state.visits.insert((today, at.site, at.url), Place { position, kind })
     page.record_listing(today)
     state.pages.put(at, page)
   }
@@ -199,7 +205,7 @@ fn saved_list(state: State, today: Day) -> List<Address> {
 
   rows = state.visits.all().under(today).to_list()
   prove every (visit, _) in rows { visit.0 == today and state.visits.has(visit) }
-  rows.sorted_by(((_, position)) => position).map((((_, site, url), _)) => Address { site, url })
+  rows.sorted_by(((_, place)) => place.position).map((((_, site, url), _)) => Address { site, url })
 }
 
 fn needs_visit(state: State, at: Address, today: Day) -> Bool {

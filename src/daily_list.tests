@@ -5,6 +5,8 @@ import ./state { Claim }
 // A page is written as its site's letter and a number, as in "a1".
 fn url_of(name: Str) -> Text { "https://{name[..1]}/{name[1..]}" }
 
+fn name_of(at: Address) -> Text { "{at.site}{at.url.cut_last('/').1 else ""}" }
+
 fn State.add(edit self, names: Str, today: Day) {
   for name in names.words() { _ = catalog.add(edit self, url_of(name), today) }
 }
@@ -12,6 +14,12 @@ fn State.add(edit self, names: Str, today: Day) {
 fn State.answer(edit self, names: Str, today: Day) {
   for name in names.words() {
     catalog.record(edit self, :unchanged(Visited { url: url_of(name) }), today)
+  }
+}
+
+fn State.change(edit self, names: Str, today: Day) {
+  for name in names.words() {
+    catalog.record(edit self, :changed(Visited { url: url_of(name) }), today)
   }
 }
 
@@ -35,9 +43,14 @@ fn State.slow_down(edit self, site: Str, days_between_visits: limits.DaysBetween
 
 fn State.list(edit self, today: Day) -> Text {
   proposed = planner.propose(self, today)
-  hand_out(edit self, proposed, today)
-    .map(at => "{at.site}{at.url.cut_last('/').1 else ""}")
-    .join(" ")
+  hand_out(edit self, proposed, today).map(at => name_of(at)).join(" ")
+}
+
+// This is like `list`, with each page's kind, as in "a1:new".
+fn State.list_kinds(edit self, today: Day) -> Text {
+  proposed = planner.propose(self, today)
+  listed = hand_out(edit self, proposed, today)
+  listed.map(at => "{name_of(at)}:{view(self, at, today).kind.name}").join(" ")
 }
 
 fn with_pages(names: Str, daily_budget: limits.Budget, site_limit: limits.SiteLimit) -> State {
@@ -100,14 +113,14 @@ test "a plan that's out of date adds nothing that's listed, visited or removed" 
   stale = planner.propose(state, 0)
   _ = hand_out(edit state, stale[..1], 0)
   state.answer("b1", 0)
-  state.pages.remove(stale[2])
-  expect hand_out(edit state, stale, 0) == [stale[0], stale[3]] and state.visits.size() == 2
+  state.pages.remove(stale[2].at)
+  expect hand_out(edit state, stale, 0) == [stale[0].at, stale[3].at] and state.visits.size() == 2
 }
 
 test "a page that's proposed twice is listed once" {
   var state = with_pages("a1", 9, 9)
   proposed = planner.propose(state, 0)
-  expect hand_out(edit state, proposed + proposed, 0) == proposed
+  expect hand_out(edit state, proposed + proposed, 0) == proposed.map(pick => pick.at)
 }
 
 test "old lists are dropped" {
@@ -222,4 +235,44 @@ test "a probe that's never reported on doesn't keep its site asleep" {
   var state = with_pages("a1 a2 a3 a4", 9, 9)
   state.fail_on("a1 a2 a3", 0)
   expect List.filled_by(9, i => i + 1).any(day => state.list(day) == "a1")
+}
+
+test "a page has the first kind that fits" {
+  var state = with_pages("a1 b1 c1 d1 e1 f1", 9, 9)
+  state.change("a1 b1 c1 f1", 0)
+  state.move("a1", "g1", 1)
+  state.fail_on("a1 b1", 2)
+  state.answer("e1", 2)
+  _ = catalog.remove(edit state, Address { site: "f", url: url_of("f1") })
+  state.add("f1", 4)
+  expect state.list_kinds(70) == "d1:new g1:new b1:retry c1:changing f1:new e1:routine a1:routine"
+}
+
+test "a page stops being `changing` when its interval reaches a week" {
+  var state = with_pages("a1", 9, 9)
+  state.change("a1", 0)
+  state.answer("a1", 3)
+  expect state.list_kinds(8) == "a1:changing"
+  state.answer("a1", 8)
+  expect state.list_kinds(16) == "a1:routine"
+}
+
+test "on a site that's asleep or has vanished, a page that never failed is a retry" {
+  var state = with_pages("a1 a2 a3 a4", 9, 9)
+  state.fail_on("a1 a2 a3", 0)
+  expect state.list_kinds(1) == "a4:retry"
+
+  for day in 30..=180 by 30 { state.fail_on("a1", day) }
+  state.add("a5", 180)  // This is the witness, which goes first on a silent site.
+  expect state.site("a").condition() == :vanished
+  expect state.list_kinds(180) == "a5:retry a2:retry a3:retry a4:retry"
+}
+
+test "a witness is a retry, unless it was ahead of the failing page anyway" {
+  (added_on, list) = each((0, "a2:new a1:retry"), (5, "a1:retry a2:retry"))
+  var state = with_pages("a1 a3", 9, 9)
+  state.move("a3", "a1", 1)  // The site has answered, and only a2 can be the witness.
+  state.fail_on("a1", 1)
+  state.add("a2", added_on)
+  expect state.list_kinds(5) == list
 }

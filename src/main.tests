@@ -296,7 +296,7 @@ test "a day's list outlasts a crash, and the next day has a new one" with scenar
     _ = add_pages([home, lost])
     expect ask_for_list().body
       == `{"date":"2027-03-01","daily_budget":1,"handed_out":1,`
-        + `"pages":[{"url":"https://ann.example/","site":"ann.example"}]}`
+        + `"pages":[{"url":"https://ann.example/","site":"ann.example","kind":"new"}]}`
     _ = report("unchanged", [home])
 
     kill()
@@ -304,6 +304,25 @@ test "a day's list outlasts a crash, and the next day has a new one" with scenar
     expect urls_in(ask_for_list()).is_empty()
     pass_days(1)
     expect urls_in(ask_for_list()) == [lost]
+  })
+}
+
+test "a place keeps its kind all day, through reports, deletion and a restart" with scenarios {
+  with_server(() => {
+    urls = List.filled_by(4, i => "{home}{i}")
+    _ = add_pages(urls)
+    _ = report("changed", urls[..1])
+    pass_days(3)
+    expect ask_for_list().text_at("pages.3.kind") == "changing"
+
+    // The page is now new, and its site is asleep.
+    _ = delete_page(urls[0])
+    _ = add_pages(urls[..1])
+    _ = report("failed", urls[1..])
+    kill()
+    start([])
+    list = ask_for_list()
+    expect urls_in(list) == urls[..1] and list.text_at("pages.0.kind") == "changing"
   })
 }
 

@@ -2,15 +2,19 @@
 // daily_list.stet decides how many there's room for.
 import ./address { Address }
 import ./calendar { Day }
+import ./kind { Kind, kind_of }
 import ./page { Page }
 import ./site { Site }
 import ./state { State }
 
+// A page for the list, and the kind that it's listed as.
+pub data Pick { at: Address, kind: Kind }
+
 // The sites take turns. Within a turn, the page that has waited longest goes first.
-data Proposal { at: Address, turn: Int, due: Int, is_failing: Bool = false }
+data Proposal { at: Address, kind: Kind, turn: Int, due: Int, is_failing: Bool = false }
 
 // Returns enough pages to fill today's list, with the most deserving first.
-pub fn propose(state: State, today: Day) -> List<Address> {
+pub fn propose(state: State, today: Day) -> List<Pick> {
   room = state.limits.daily_budget - state.visits.count_under(today)
   if room <= 0 { return [] }
 
@@ -23,7 +27,7 @@ pub fn propose(state: State, today: Day) -> List<Address> {
   }
 
   keep_best(edit proposals, room)
-  proposals.map(proposal => proposal.at)
+  proposals.map(proposal => Pick { at: proposal.at, kind: proposal.kind })
 }
 
 fn keep_best(edit proposals: List<Proposal>, count: Int) {
@@ -41,10 +45,10 @@ fn propose_for_site(state: State, name: Str, site: Site, today: Day) -> List<Pro
       and state.pages.all_by(it => it.health).under(name).count() > 0 {
     if due > today or listed > 0 { return [] }
     (at, _) = probe(state, name, site, today) else return []
-    return [Proposal { at, turn: 0, due }]
+    return [Proposal { at, kind: :retry, turn: 0, due }]
   }
 
-  var proposals = due_pages(state, name, today, first_turn: listed, count: room)
+  var proposals = due_pages(state, name, site, today, first_turn: listed, count: room)
   if site.last_answer != today { add_witness(edit proposals, state, site, today) }
   proposals.truncate(room)
   proposals
@@ -57,7 +61,14 @@ fn probe(state: State, name: Str, site: Site, today: Day) -> (Address, Page)? {
   healthiest(state, name, has_answered, today) else healthiest(state, name, not has_answered, today)
 }
 
-fn due_pages(state: State, name: Str, today: Day, first_turn: Int, count: Int) -> List<Proposal> {
+fn due_pages(
+  state: State,
+  name: Str,
+  site: Site,
+  today: Day,
+  first_turn: Int,
+  count: Int,
+) -> List<Proposal> {
   pace = state.pace(name)
   var proposals = List<Proposal>()
   for row in state.pages.all_by(it => it.due).under(name).through((name, today)) {
@@ -66,7 +77,8 @@ fn due_pages(state: State, name: Str, today: Day, first_turn: Int, count: Int) -
     due = page.due_at(pace)
     if due <= today and not state.is_listed(at, today) {
       is_failing = page.failed_days() > 0 and not page.is_retired()
-      proposals.push(Proposal { at, turn: first_turn + proposals.size, due, is_failing })
+      kind = kind_of(page, site)
+      proposals.push(Proposal { at, kind, turn: first_turn + proposals.size, due, is_failing })
     }
   }
 
@@ -90,6 +102,7 @@ fn add_witness(edit proposals: List<Proposal>, state: State, site: Site, today: 
   proposals.retain(proposal => proposal.at != at)
   proposals.insert(if site.silence is none { position + 1 } else { position }, Proposal {
     at,
+    kind: :retry,
     turn: failing.turn,
     due: failing.due,
   })

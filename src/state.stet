@@ -3,6 +3,7 @@ import server/saved_state { Tx }
 import server/store
 import ./address { Address }
 import ./calendar { Day, day_of }
+import ./kind { Kind }
 import ./last_days { LastDays }
 import ./limits { DaysBetweenVisits, Limits, Pace, PagesPerDay, SiteLimit }
 import ./page { Page }
@@ -65,6 +66,15 @@ pub ClaimIndexes is store.Indexes<(Text, Text), Claim> {
   }
 }
 
+// A page's place on a day's list. `kind` is the one that it was handed out as.
+pub data Place { position: Int, kind: Kind }
+
+// Before there were kinds, a place was just its position.
+pub Place is store.Row {
+  version = 2
+  fn upgrade(take position: Int) -> Place { Place { position, kind: :routine } }
+}
+
 pub type State {
   pub limits: Limits = limits.initial,
   pub pages: store.Table<Address, Page, store.InMemory, PageIndexes> = store.Table(),
@@ -73,8 +83,8 @@ pub type State {
   // What's kept of each deleted page that was ever listed or reported on, until it comes back.
   pub deleted: store.Table<Address, LastDays> = store.Table(),
 
-  // Each page's position on a day's list, by day, site and url.
-  pub visits: store.Table<(Int, Text, Text), Int> = store.Table(),
+  // Each page's place on a day's list, by day, site and url.
+  pub visits: store.Table<(Int, Text, Text), Place> = store.Table(),
 
   // By day, the size of each list that has been dropped. What such a day's sites were given is no
   // longer known, so it's closed for good, in case the clock is set back to it.
@@ -228,8 +238,8 @@ pub State is saved_state.Stored {
     kept_days = tx.keeps_rule("an address keeps its last listing and its last report", keeps_days)
     proved require kept_days
 
-    within_limits = visits.all_changes(before.visits, ((day, name, _), _, position) => {
-      if position is none { return day < today and after.is_closed(day) }
+    within_limits = visits.all_changes(before.visits, ((day, name, _), _, place) => {
+      if place is none { return day < today and after.is_closed(day) }
       not before.is_closed(day)
         and visits.count_under(day) <= after.limits.daily_budget
         and visits.count_under((day, name)) <= after.site_limit(name)
@@ -240,6 +250,13 @@ pub State is saved_state.Stored {
       within_limits,
     )
     proved require kept_within_limits
+
+    keeps_places = visits.all_changes(before.visits, (_, old_place, new_place) => {
+      old_place is none or new_place is none or new_place == old_place
+    })
+
+    kept_places = tx.keeps_rule("a place on a list keeps its position and its kind", keeps_places)
+    proved require kept_places
 
     stays_closed = dropped.all_changes(before.dropped, (day, _, _) => after.is_closed(day))
     kept_closed = tx.keeps_rule("a closed day stays closed", stays_closed)

@@ -82,7 +82,9 @@ test "an address keeps its last listing and its last report" {
 }
 
 fn State.list(edit self, day: Day, count: Int) {
-  for i in 0..count { @visits.put((day, home.site, "{i}"), i) }
+  for i in 0..count {
+    @visits.put((day, home.site, "{i}"), Place { position: i, kind: :new })
+  }
 }
 
 fn State.close(edit self, day: Day) {
@@ -102,6 +104,13 @@ test "a day's list stays within its limits, and only grows until it's closed" {
   expect not is_allowed(keeper_role, state => state.close(0))
   expect not is_allowed(keeper_role, state => state.visits.remove((-1, home.site, "0")))
   expect not is_allowed(keeper_role, state => state.list(-2, 1))
+}
+
+test "a place on a list keeps its position and its kind" {
+  (position, kind, is_kept) =
+    each((0, Kind.new, true), (1, Kind.new, false), (0, Kind.retry, false))
+  place = Place { position, kind }
+  expect is_kept == is_allowed(keeper_role, state => state.visits.put((0, home.site, "0"), place))
 }
 
 test "a closed day stays closed" {
