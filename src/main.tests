@@ -5,7 +5,8 @@ import server/scenarios { anonymous, becomes_true, kill, start }
 import server/two_worlds
 import ./scenes {
   add_pages, ask_for_list, claim_site, delete_page, get_page, keeper, pass_days, report,
-  report_move, report_proof, retired, server_settings, set_limits, sign_up, slow_down, urls_in,
+  report_move, report_proof, retired, server_settings, set_limits, set_shares, sign_up, slow_down,
+  urls_in,
 }
 
 fn with_server(scene: fn()) { scenarios.run(main, settings: server_settings, scene) }
@@ -287,6 +288,37 @@ test "a site has the usual limit unless it's given its own" with scenarios {
     expect keeper().put(path, `{"pages_per_day":20}`).int_at("pages_per_day") == 20
     expect keeper().delete(path).int_at("pages_per_day") == 5
     expect keeper().put("/sites/bo.example/limit", `{"pages_per_day":20}`).status() == 404
+  })
+}
+
+test "shares are whole percentages that add up to 90 at most, and are saved" with scenarios {
+  with_server(() => {
+    expect keeper().get("/shares").body == `{"retry":0,"new":0,"changing":0}`
+    expect set_shares(90, 0, 0).body == `{"retry":90,"new":0,"changing":0}`
+    saved = `{"retry":30,"new":20,"changing":30}`
+    expect set_shares(30, 20, 30).body == saved
+    for body in [
+      `{"retry":50,"new":21,"changing":20}`,
+      `{"retry":-1,"new":0,"changing":0}`,
+      `{"retry":10.5,"new":0,"changing":0}`,
+      `{"retry":30,"changing":30}`,
+      `{"retry":30,"new":null,"changing":30}`,
+      `{"retry":"30","new":0,"changing":0}`,
+      `{"retry":0,"new":0,"changing":0,"routine":10}`,
+      `{"retry":9223372036854775807,"new":9223372036854775807,"changing":2}`,
+      "[30,20,30]",
+      "",
+    ] {
+      expect keeper().put("/shares", body).status() == 400
+    }
+
+    _ = set_limits(50, 5)
+    kill()
+    start([])
+    expect keeper().get("/shares").body == saved
+
+    ann = sign_up("ann")
+    expect ann.get("/shares").status() == 403 and ann.put("/shares", saved).status() == 403
   })
 }
 
@@ -732,6 +764,7 @@ fn set_up_customer(name: Str) -> Customer {
   _ = add_pages(urls)
   _ = report_proof(site, claim_site(owner, site))
   _ = owner.put("/claims/{site}/pace", `{"days_between_visits":2,"pages_per_day":3}`)
+  _ = set_shares(30, 20, 30)
   _ = ask_for_list()
   _ = report("changed", urls[..1])
   _ = report("failed", urls[1..2])
@@ -748,6 +781,7 @@ fn set_up_customer(name: Str) -> Customer {
       "/retired",
       "/today",
       "/limits",
+      "/shares",
       "/sites/*",
       "/proofs/*",
     ],

@@ -45,6 +45,11 @@ pub fn set_limits(daily_budget: Int, site_limit: Int) -> Reply {
   keeper().put("/limits", limits.finish())
 }
 
+pub fn set_shares(retry: Int, new: Int, changing: Int) -> Reply {
+  shares = json.object().put("retry", retry).put("new", new).put("changing", changing)
+  keeper().put("/shares", shares.finish())
+}
+
 pub fn ask_for_list() -> Reply { keeper().post("/today", "") }
 
 pub fn sign_up(name: Str) -> TestClient {

@@ -1,4 +1,4 @@
-// The routes by which the keeper looks at a site, and limits the visits.
+// The routes by which the keeper looks at a site, and limits and shares out the visits.
 import error
 import json { Json }
 import time
@@ -6,6 +6,7 @@ import server/http { Request, Response, Staff }
 import server/verbs { Verbs }
 import ./calendar { date_of }
 import ./limits { Limits, SiteLimit }
+import ./shares { Shares }
 import ./site { Condition }
 import ./state { database, State }
 
@@ -14,6 +15,10 @@ pub fn add_routes(edit router: http.Router<Text>) {
 
   // allow(mass-assignment): the keeper is meant to set every limit.
   router.write("PUT /limits", set_limits)
+  router.read("GET /shares", show_shares)
+
+  // allow(mass-assignment): the keeper is meant to set every share.
+  router.write("PUT /shares", set_shares)
   router.read("GET /sites/:host", show_site)
   router.write("PUT /sites/:host/limit", set_site_limit)
   router.write("DELETE /sites/:host/limit", clear_site_limit)
@@ -24,6 +29,15 @@ fn show_limits(_: Staff<Text>) -> Limits { database.state().limits }
 fn set_limits(caller: Staff<Text>, request: Request, new: Limits) -> Response {
   database.write(request, caller, (state, _) => {
     state.limits = new
+    http.json_of(200, new)
+  })
+}
+
+fn show_shares(_: Staff<Text>) -> Shares { database.state().shares }
+
+fn set_shares(caller: Staff<Text>, request: Request, new: Shares) -> Response {
+  database.write(request, caller, (state, _) => {
+    state.shares = new
     http.json_of(200, new)
   })
 }

@@ -7,6 +7,7 @@ import ./kind { Kind }
 import ./last_days { LastDays }
 import ./limits { DaysBetweenVisits, Limits, Pace, PagesPerDay, SiteLimit }
 import ./page { Page }
+import ./shares { Shares }
 import ./site { Site }
 
 // The role of the index's keeper, and of her crawler and her index.
@@ -77,6 +78,7 @@ pub Place is store.Row {
 
 pub type State {
   pub limits: Limits = limits.initial,
+  pub shares: Shares = shares.initial,
   pub pages: store.Table<Address, Page, store.InMemory, PageIndexes> = store.Table(),
   pub sites: store.Table<Text, Site> = store.Table(),
 
@@ -207,14 +209,15 @@ pub State is saved_state.Stored {
 
   fn rules(before: State, after: State, edit tx: Tx) {
     // A new table won't compile until it's listed here.
-    State { limits: _, pages, sites, deleted, visits, dropped, claims } = after
+    State { limits: _, shares: _, pages, sites, deleted, visits, dropped, claims } = after
 
     is_untouched = after.limits == before.limits
+      and after.shares == before.shares
       and pages.all_changes(before.pages, (_, _, _) => false)
       and sites.all_changes(before.sites, (_, _, _) => false)
       and deleted.all_changes(before.deleted, (_, _, _) => false)
     kept_keeper_only = tx.keeps_rule(
-      "only the keeper changes limits, pages and sites",
+      "only the keeper changes limits, shares, pages and sites",
       tx.role >= keeper_role or is_untouched,
     )
     proved require kept_keeper_only

@@ -19,9 +19,11 @@ fn is_allowed(role: Int, make_edit: fn(edit State)) -> Bool {
   tx.broken_rule is none
 }
 
-test "only the keeper changes limits, pages and sites" {
+test "only the keeper changes limits, shares, pages and sites" {
   expect is_allowed(keeper_role, state => state.limits.daily_budget = 1)
   expect not is_allowed(0, state => state.limits.daily_budget = 1)
+  expect is_allowed(keeper_role, state => state.shares.new = 1)
+  expect not is_allowed(0, state => state.shares.new = 1)
   expect is_allowed(keeper_role, state => state.pages.remove(home))
   expect not is_allowed(0, state => state.pages.remove(home))
   expect is_allowed(keeper_role, state => state.sites.insert("bo.example", Site()))
