@@ -4,7 +4,7 @@ import server/request_search
 import server/scenarios { anonymous, becomes_true, kill, start }
 import server/two_worlds
 import ./scenes {
-  add_pages, ask_for_list, claim_site, delete_page, get_page, keeper, pass_days, report,
+  add_pages, ask_for_list, claim_site, delete_page, get_page, keeper, kinds_in, pass_days, report,
   report_move, report_proof, retired, server_settings, set_limits, set_shares, sign_up, slow_down,
   urls_in,
 }
@@ -716,6 +716,161 @@ test "a site's file decides only its own claims, and a lapse doesn't lose an own
       expect keeper().get("/sites/ann.example").int_at("days_between_visits") == days
       expect ann.get("/claims").json_at("claims.1.is_verified") == "true"
     }
+  })
+}
+
+fn front_pages(letter: Str, count: Size) -> List<Text> {
+  List.filled_by(count, i => "https://{letter}{i}.example/")
+}
+
+fn add_and_report(outcome: Str, urls: [Text]) {
+  _ = add_pages(urls)
+  expect report(outcome, urls).int_at("recorded") == urls.size
+}
+
+// This ends on day 12, which is 2027-03-13, with pages of every kind due and the routine ones the
+// longest.
+fn fall_behind() {
+  add_and_report("unchanged", front_pages("r", 10))
+  pass_days(7)
+  add_and_report("changed", front_pages("c", 2))
+  pass_days(3)
+  add_and_report("failed", front_pages("f", 2))
+  pass_days(2)
+  _ = add_pages(front_pages("n", 3))
+}
+
+test "shares get retries, new pages and changing ones past a queue of routine visits"
+    with scenarios {
+  has_shares = each(false, true)
+  with_server(() => {
+    fall_behind()
+    _ = set_limits(10, 10)
+    if has_shares { _ = set_shares(30, 20, 30) }
+    expect kinds_in(ask_for_list())
+      == if has_shares {
+        "r0:routine r1:routine f0:retry f1:retry n0:new n1:new c0:changing c1:changing "
+          + "r2:routine r3:routine"
+      } else {
+        List.filled_by(10, i => "r{i}:routine").join(" ")
+      }
+  })
+}
+
+test "asking again counts the places that each kind has had" with scenarios {
+  with_server(() => {
+    fall_behind()
+    _ = set_shares(30, 20, 30)
+    _ = set_limits(3, 10)
+    first = "r0:routine r1:routine r2:routine"
+    expect kinds_in(ask_for_list()) == first
+
+    _ = set_limits(10, 10)
+    (retries, rest) = ("f0:retry f1:retry", "c0:changing c1:changing r3:routine")
+    expect kinds_in(ask_for_list()) == "{first} {retries} n0:new n1:new {rest}"
+
+    _ = report("unchanged", front_pages("n", 2))
+    kill()
+    start([])
+    _ = set_limits(11, 10)
+    list = ask_for_list()
+    expect kinds_in(list) == "{first} {retries} {rest} r4:routine"
+    expect list.int_at("handed_out") == 11
+
+    // Changing the shares takes nothing off.
+    _ = set_shares(0, 90, 0)
+    expect ask_for_list().body == list.body
+  })
+}
+
+// This ends on day 15, when z.example's probe has waited less than any of the retries.
+fn fall_behind_with_a_sleeping_site() {
+  fall_behind()
+  urls = List.filled_by(5, i => "https://z.example/{i}")
+  _ = add_pages(urls)
+  _ = report("failed", urls[..3])
+  pass_days(3)
+}
+
+test "a probe goes first among the retries" with scenarios {
+  with_server(() => {
+    fall_behind_with_a_sleeping_site()
+    _ = set_limits(2, 10)
+    _ = set_shares(50, 0, 0)
+    expect kinds_in(ask_for_list()) == "r0:routine z/3:retry"
+  })
+}
+
+test "whatever the shares, a sleeping site gets only its probe" with scenarios {
+  with_server(() => {
+    fall_behind_with_a_sleeping_site()
+    _ = set_shares(40, 50, 0)
+    urls = urls_in(ask_for_list())
+    expect urls.size == 18 and urls.count(url => url.contains("z.example")) == 1
+  })
+}
+
+// This ends on day 9, when /dead is due again, behind that many routine pages.
+fn lose_a_page_behind(count: Size) {
+  add_and_report("unchanged", List.filled_by(count, i => "https://big.example/{i.zero_pad(2)}"))
+  pass_days(8)
+  add_and_report("unchanged", ["https://big.example/well"])
+  add_and_report("failed", ["https://big.example/dead"])
+  pass_days(1)
+}
+
+test "a share keeps room within a site's limit too" with scenarios {
+  (limit, retry, list) = each(
+    (4, 0, "big/00:routine big/01:routine big/02:routine big/03:routine"),
+    (4, 50, "big/00:routine big/01:routine big/dead:retry big/well:retry"),
+    (1, 90, "big/00:routine"),
+  )
+  with_server(() => {
+    lose_a_page_behind(20)
+    _ = set_limits(200, limit)
+    _ = set_shares(retry, 0, 0)
+    expect kinds_in(ask_for_list()) == list
+  })
+}
+
+test "a witness that the open part had no room for is still listed" with scenarios {
+  with_server(() => {
+    lose_a_page_behind(0)
+    _ = set_limits(200, 2)
+    _ = set_shares(0, 50, 0)
+    expect kinds_in(ask_for_list()) == "big/dead:retry big/well:retry"
+  })
+}
+
+test "a share doesn't get around an owner's pace, or bring a recheck forward" with scenarios {
+  with_server(() => {
+    _ = set_shares(0, 0, 90)
+    add_and_report("changed", [home])
+    slow_down("ann.example", 30)
+    for day in 1..=90 {
+      pass_days(1)
+      expect kinds_in(ask_for_list()) == match day {
+        30 => "ann:changing"
+        90 => "ann:routine"
+        else => ""
+      }
+
+      if day == 30 { _ = report_move(home, "gemini://ann.example/") }
+    }
+  })
+}
+
+test "whatever fails, crawlers that work at once get one list, with its shares" with scenarios {
+  with_server(() => {
+    fall_behind()
+    _ = set_limits(4, 10)
+    _ = set_shares(25, 25, 25)
+    list = "r0:routine f0:retry n0:new c0:changing"
+    for reply in simulate(() => tasks.map_index(3, _ => ask_for_list())) {
+      if reply.end is :status(200) { expect kinds_in(reply) == list }
+    }
+
+    expect kinds_in(ask_for_list()) == list
   })
 }
 

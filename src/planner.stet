@@ -11,45 +11,123 @@ import ./state { State }
 pub data Pick { at: Address, kind: Kind }
 
 // The sites take turns. Within a turn, the page that has waited longest goes first.
-data Proposal { at: Address, kind: Kind, turn: Int, due: Int, is_failing: Bool = false }
+data Proposal {
+  at: Address,
+  kind: Kind,
+  turn: Int,
+  due: Int,
+  is_failing: Bool = false,
+  is_probe: Bool = false,
+}
+
+// What the steps so far have added to today's saved list.
+type Plan {
+  today: Day,
+  added: List<Proposal> = [],
+  addresses: Set<Address> = Set(),
+  count_by_site: Map<Text, Int> = Map(),
+}
+
+// A walk through the sites, for pages of any kind within the open part of each limit, for one
+// kind's share, or for whatever there's still room for.
+type Step = open_part | share(Kind) | rest
 
 // Returns enough pages to fill today's list, with the most deserving first.
 pub fn propose(state: State, today: Day) -> List<Pick> {
-  room = state.limits.daily_budget - state.visits.count_under(today)
-  if room <= 0 { return [] }
+  var plan = Plan { today }
+  fill(edit plan, state, :open_part)
+
+  // With no shares, the open part is the whole, and the other steps would find nothing.
+  if state.shares.total() > 0 {
+    for kind in [Kind.retry, Kind.new, Kind.changing] { fill(edit plan, state, :share(kind)) }
+    add_missing_witnesses(edit plan, state)
+    fill(edit plan, state, :rest)
+  }
+
+  plan.added.map(proposal => Pick { at: proposal.at, kind: proposal.kind })
+}
+
+fn Plan.add(edit self, take proposal: Proposal) {
+  @addresses.add(proposal.at)
+  @count_by_site.increment(proposal.at.site)
+  @added.push(proposal)
+}
+
+// These count the saved list too, whether or not its pages have been reported on.
+fn Plan.has(self, state: State, at: Address) -> Bool {
+  @addresses.has(at) or state.is_listed(at, @today)
+}
+
+fn Plan.size(self, state: State) -> Int { state.visits.count_under(@today) + @added.size }
+
+fn Plan.count_on(self, state: State, name: Str) -> Int {
+  state.visits.count_under((@today, name)) + (@count_by_site.get(name) else 0)
+}
+
+fn Plan.count_of(self, state: State, kind: Kind) -> Int {
+  state.visits.all().under(@today).values().count(place => place.kind == kind)
+    + @added.count(proposal => proposal.kind == kind)
+}
+
+// How many pages the step may add.
+fn room_for(plan: Plan, state: State, step: Step) -> Int {
+  budget = state.limits.daily_budget
+  room = budget - plan.size(state)
+  match step {
+    :open_part => state.shares.open_part_of(budget) - plan.size(state)
+    :share(kind) => min(state.shares.places_for(kind, budget) - plan.count_of(state, kind), room)
+    :rest => room
+  }
+}
+
+fn fill(edit plan: Plan, state: State, step: Step) {
+  room = room_for(plan, state, step)
+  if room <= 0 { return }
 
   var proposals = List<Proposal>()
   for row in state.sites.all() {
-    proposals.append(propose_for_site(state, row.key(), row.value(), today))
+    proposals.append(propose_for_site(plan, state, row.key(), row.value(), step))
 
     // This keeps the memory in proportion to the budget, and not to the index.
-    if proposals.size > 2 * room { keep_best(edit proposals, room) }
+    if proposals.size > 2 * room { keep_best(edit proposals, room, step) }
   }
 
-  keep_best(edit proposals, room)
-  proposals.map(proposal => Pick { at: proposal.at, kind: proposal.kind })
+  keep_best(edit proposals, room, step)
+  for proposal in take proposals { plan.add(proposal) }
 }
 
-fn keep_best(edit proposals: List<Proposal>, count: Int) {
-  proposals.sort_by(proposal => (proposal.turn, proposal.due))
+fn keep_best(edit proposals: List<Proposal>, count: Int, step: Step) {
+  // Late probes can keep missing a site that's only up at weekends.
+  puts_probes_first = step is :share(:retry)
+  proposals.sort_by(
+    proposal => (not (puts_probes_first and proposal.is_probe), proposal.turn, proposal.due)
+  )
   proposals.truncate(count)
 }
 
-fn propose_for_site(state: State, name: Str, site: Site, today: Day) -> List<Proposal> {
-  listed = state.visits.count_under((today, name))
-  room = state.site_limit(name) - listed
+fn Step.takes(self, kind: Kind) -> Bool {
+  match self {
+    :open_part | :rest => true
+    :share(wanted) => kind == wanted
+  }
+}
+
+fn propose_for_site(plan: Plan, state: State, name: Str, site: Site, step: Step) -> List<Proposal> {
+  (today, limit) = (plan.today, state.site_limit(name))
+  listed = plan.count_on(state, name)
+  room = (if step is :open_part { state.shares.open_part_of(limit) } else { limit }) - listed
   if room <= 0 { return [] }
 
   // A sleeping site gets just one visit now and then, to see if it's back.
   if site.next_probe() is some(due)
       and state.pages.all_by(it => it.health).under(name).count() > 0 {
-    if due > today or listed > 0 { return [] }
+    if due > today or listed > 0 or not step.takes(:retry) { return [] }
     (at, _) = probe(state, name, site, today) else return []
-    return [Proposal { at, kind: :retry, turn: 0, due }]
+    return [Proposal { at, kind: :retry, turn: 0, due, is_probe: true }]
   }
 
-  var proposals = due_pages(state, name, site, today, first_turn: listed, count: room)
-  if site.last_answer != today { add_witness(edit proposals, state, site, today) }
+  var proposals = due_pages(plan, state, name, site, step, first_turn: listed, count: room)
+  add_witness(edit proposals, plan, state, site)
   proposals.truncate(room)
   proposals
 }
@@ -62,22 +140,22 @@ fn probe(state: State, name: Str, site: Site, today: Day) -> (Address, Page)? {
 }
 
 fn due_pages(
+  plan: Plan,
   state: State,
   name: Str,
   site: Site,
-  today: Day,
+  step: Step,
   first_turn: Int,
   count: Int,
 ) -> List<Proposal> {
   pace = state.pace(name)
   var proposals = List<Proposal>()
-  for row in state.pages.all_by(it => it.due).under(name).through((name, today)) {
+  for row in state.pages.all_by(it => it.due).under(name).through((name, plan.today)) {
     if proposals.size >= count { break }
     (at, page) = (row.key(), row.value())
-    due = page.due_at(pace)
-    if due <= today and not state.is_listed(at, today) {
+    (due, kind) = (page.due_at(pace), kind_of(page, site))
+    if due <= plan.today and step.takes(kind) and not plan.has(state, at) {
       is_failing = page.failed_days() > 0 and not page.is_retired()
-      kind = kind_of(page, site)
       proposals.push(Proposal { at, kind, turn: first_turn + proposals.size, due, is_failing })
     }
   }
@@ -86,26 +164,45 @@ fn due_pages(
 }
 
 // A failure only counts if the rest of the site answers. So a failing page shares its turn with a
-// healthy one, its witness, even if that isn't due.
-fn add_witness(edit proposals: List<Proposal>, state: State, site: Site, today: Day) {
-  position = proposals.find_where(proposal => proposal.is_failing) else return
-  failing = copy proposals[position]
+// healthy one, its witness, even if that isn't due. Returns none if the list needs no more for it.
+fn witness_for(plan: Plan, state: State, site: Site, failing: Proposal) -> Proposal? {
+  if site.last_answer == plan.today { return none }
   candidates = [true, false].filter_map(
-    has_answered => healthiest(state, failing.at.site, has_answered, today)
+    has_answered => healthiest(state, failing.at.site, has_answered, plan.today)
   )
-  (at, page) = candidates.min_by(((_, candidate)) => candidate.fruitless_visits()) else return
-  is_covered = state.is_listed(at, today) or proposals[..position].any(earlier => earlier.at == at)
-  if page.failed_days() > 0 or is_covered { return }
+  (at, page) = try candidates.min_by(((_, candidate)) => candidate.fruitless_visits())
+  if page.failed_days() > 0 or plan.has(state, at) { return none }
+  Proposal { at, kind: :retry, turn: failing.turn, due: failing.due }
+}
+
+fn add_witness(edit proposals: List<Proposal>, plan: Plan, state: State, site: Site) {
+  position = proposals.find_where(proposal => proposal.is_failing) else return
+  witness = witness_for(plan, state, site, proposals[position]) else return
+  if proposals[..position].any(earlier => earlier.at == witness.at) { return }
 
   // There may be room for only one of the two. They then alternate, since the failure leaves the
   // site silent, and the witness ends the silence.
-  proposals.retain(proposal => proposal.at != at)
-  proposals.insert(if site.silence is none { position + 1 } else { position }, Proposal {
-    at,
-    kind: :retry,
-    turn: failing.turn,
-    due: failing.due,
-  })
+  proposals.retain(proposal => proposal.at != witness.at)
+  proposals.insert(if site.silence is none { position + 1 } else { position }, witness)
+}
+
+// The end of the open part, or of a share, can come between a failing page and its witness.
+fn add_missing_witnesses(edit plan: Plan, state: State) {
+  var witnesses = List<Proposal>(), seen = Set<Text>()
+  for proposal in plan.added {
+    name = proposal.at.site
+    if not proposal.is_failing or seen.has(name) { continue }
+    seen.add(name)
+    if plan.count_on(state, name) < state.site_limit(name)
+        and witness_for(plan, state, state.site(name), proposal) is some(witness) {
+      witnesses.push(witness)
+    }
+  }
+
+  witnesses.sort_by(witness => (witness.turn, witness.due, witness.at.site[..]))
+  for witness in take witnesses {
+    if room_for(plan, state, :rest) > 0 { plan.add(witness) }
+  }
 }
 
 // Returns the page that's likeliest to answer, of those that are on today's list or may join it.

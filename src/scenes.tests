@@ -38,6 +38,16 @@ pub fn urls_in(reply: Reply) -> List<Text> {
   List.filled_by(reply.int_at("pages.size"), i => reply.text_at("pages.{i}.url"))
 }
 
+// Returns a daily list as in "r0:routine big/dead:retry", for pages at https://NAME.example.
+pub fn kinds_in(reply: Reply) -> Text {
+  List
+    .filled_by(reply.int_at("pages.size"), i => {
+      name = reply.text_at("pages.{i}.url").replace("https://", "").replace(".example", "")
+      "{name.trim_suffix("/")}:{reply.text_at("pages.{i}.kind")}"
+    })
+    .join(" ")
+}
+
 pub fn retired() -> List<Text> { urls_in(keeper().get("/retired")) }
 
 pub fn set_limits(daily_budget: Int, site_limit: Int) -> Reply {

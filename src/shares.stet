@@ -1,5 +1,7 @@
 // The parts of each day's budget that are set aside for kinds of page, in percent.
 import json { Json }
+import ./kind { Kind }
+import ./limits { Budget }
 
 const max_total = 90
 
@@ -11,3 +13,21 @@ pub data Shares { retry: Share, new: Share, changing: Share }
 pub Shares is Json
 
 pub const initial = Shares { retry: 0, new: 0, changing: 0 }
+
+pub fn Shares.total(self) -> Int { @retry + @new + @changing }
+
+// How much of a budget, or of a site's limit, is open to any kind of page before the shares have
+// had their turn.
+pub fn Shares.open_part_of(self, limit: Budget) -> Int { (limit * (100 - @total())).ceil_div(100) }
+
+// How many of the budget's places are set aside for this kind.
+pub fn Shares.places_for(self, kind: Kind, budget: Budget) -> Int {
+  share = match kind {
+    :retry => @retry
+    :new => @new
+    :changing => @changing
+    :routine => 0
+  }
+
+  budget * share / 100
+}
