@@ -1,5 +1,6 @@
 import ./catalog { Moved, Visited }
 import ./limits { Limits, Pace }
+import ./shares { Shares }
 import ./state { Claim }
 
 // A page is written as its site's letter and a number, as in "a1".
@@ -275,4 +276,52 @@ test "a witness is a retry, unless it was ahead of the failing page anyway" {
   state.fail_on("a1", 1)
   state.add("a2", added_on)
   expect state.list_kinds(5) == list
+}
+
+test "sites take turns within a share, counting the pages that they have already" {
+  var state = with_pages("a1 b1 c1", 4, 9)
+  state.answer("a1 b1 c1", 0)
+  state.add("a2 a3", 8)
+  state.add("d1 d2", 9)
+  state.shares.new = 75
+  expect state.list_kinds(9) == "a1:routine d1:new a2:new d2:new"
+}
+
+test "a witness that a share had no room for goes before the rest" {
+  var state = with_pages("a1 b1 c1 d1 d2", 4, 9)
+  state.answer("a1 b1 c1", 0)
+  state.answer("d2", 8)
+  state.fail_on("d1", 8)
+  state.shares = Shares { retry: 25, new: 50, changing: 0 }
+  expect state.list_kinds(9) == "a1:routine d1:retry d2:retry b1:routine"
+}
+
+test "missing witnesses come after the shares, in their failing pages' turns" {
+  (budget, list) = each((9, "b1 a1 c1 b2 a2"), (4, "b1 a1 c1 b2"))
+  var state = with_pages("a1 a2 b1 b2", budget, 2)
+  state.answer("a2 b2", 0)
+  state.fail_on("a1 b1", 0)
+  state.fail_on("a1", 1)
+  state.answer("a2", 2)
+  state.add("c1", 5)
+  state.shares.new = 50
+  expect state.list(5) == list
+}
+
+test "a witness that goes first isn't sent again when its failing page follows" {
+  var state = with_pages("a1 a2 a3", 9, 3)
+  state.answer("a2 a3", 0)
+  state.fail_on("a1", 1)
+  state.shares.retry = 90
+  expect state.list_kinds(2) == "a2:retry a1:retry"
+}
+
+test "an owner's pages a day are cut to the open part too" {
+  var state = with_pages("a1 a2", 10, 10)
+  state.answer("a1 a2", 0)
+  state.add("a3", 8)
+  pace = Pace { pages_per_day: 2 }
+  state.claims.put(("a", "ann"), Claim { code: "c", is_verified: true, pace })
+  state.shares.new = 50
+  expect state.list(8) == "a1 a3"
 }

@@ -8,6 +8,7 @@ import ./daily_list
 import ./limits { DaysBetweenVisits, Limits, Pace }
 import ./planner
 import ./state { Claim, keeper_role, State }
+import ./worlds
 
 data Diary {
   gap: DaysBetweenVisits,                  // what site1's owner has asked for
@@ -108,7 +109,7 @@ fn check_pages(state: State, diary: Diary) -> Int {
 }
 
 // Returns whether any page expired.
-fn play(seed: u64, deletes: Bool = false) -> Bool {
+fn play(seed: u64, deletes: Bool = false, has_shares: Bool = false) -> Bool {
   var state = State { limits: Limits { daily_budget: 3, site_limit: 2 } }
   gap: DaysBetweenVisits = [1, 2, 10, 45][Int(seed % 4)]
   pace = Pace { days_between_visits: gap }
@@ -118,6 +119,7 @@ fn play(seed: u64, deletes: Bool = false) -> Bool {
     latest += [0, 0, 0, 1, 1, 9, 40][rng.below(7)]
     today = if rng.below(5) == 0 { latest - [1, 1, 1, 2, 9, 40][rng.below(6)] } else { latest }
 
+    if has_shares { state.shares = worlds.pick_shares(edit rng) }
     before = copy state
     match rng.below(if deletes { 5 } else { 4 }) {
       0 => add_page(edit state, diary, pick_url(edit rng), today)
@@ -138,5 +140,9 @@ fn play(seed: u64, deletes: Bool = false) -> Bool {
 test "no history breaks a promise" (seed: u64) { _ = play(seed) }
 
 test "nor does one in which pages are deleted" (seed: u64) { _ = play(seed, deletes: true) }
+
+test "nor does one in which the shares keep changing" (seed: u64) {
+  _ = play(seed, deletes: true, has_shares: true)
+}
 
 test "those histories get as far as an expiry" { expect play(1) and play(2) }
