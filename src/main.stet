@@ -10,6 +10,7 @@ import server/http
 import server/members
 import server/saved_state
 import ./accounts
+import ./backlog
 import ./daily_list
 import ./owners
 import ./page_routes
@@ -18,6 +19,7 @@ import ./state { database, keeper_role }
 
 fn add_routes(edit router: http.Router<Text>) {
   accounts.add_routes(edit router)
+  backlog.add_routes(edit router)
   daily_list.add_routes(edit router)
   owners.add_routes(edit router)
   page_routes.add_routes(edit router)

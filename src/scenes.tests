@@ -60,6 +60,8 @@ pub fn set_shares(retry: Int, new: Int, changing: Int) -> Reply {
   keeper().put("/shares", shares.finish())
 }
 
+pub fn get_backlog() -> Reply { keeper().get("/backlog") }
+
 pub fn ask_for_list() -> Reply { keeper().post("/today", "") }
 
 pub fn sign_up(name: Str) -> TestClient {
