@@ -4,6 +4,7 @@ import ./catalog { Moved, Report, Visited }
 import ./daily_list
 import ./limits { Budget, Limits, Pace, SiteLimit }
 import ./planner
+import ./shares { Shares }
 import ./state { Claim, State }
 
 data Season { visits: List<(Int, Text)> = [], first_retired: Map<Text, Int> = Map() }
@@ -187,4 +188,25 @@ test "a large site doesn't crowd out the small ones" {
   for i in 0..10 { _ = catalog.add(edit state, "https://small{i}/", 0) }
   season = crawl(edit state, 4, (_, _) => true)
   expect season.visits.count(((_, url)) => url.contains("small")) == 10
+}
+
+// Each of these leaves as little as it can to the open part, which parts a page from its witness.
+fn lopsided_shares() -> Shares {
+  (retry, new, changing) = each((90, 0, 0), (0, 90, 0), (30, 30, 30))
+  Shares { retry, new, changing }
+}
+
+test "whatever the shares, a site that's only up at weekends loses no pages" {
+  var state = site_with(each(1, 2, 20), 9, each(1, 2, 9))
+  state.shares = lopsided_shares()
+  expect crawl(edit state, 730, (day, _) => day % 7 >= 5).first_retired.is_empty()
+}
+
+test "whatever the shares, a dead page on a quiet site expires a month after it's first missed" {
+  var state = site_with(3, 9, 9)
+  state.shares = lopsided_shares()
+  season = crawl(edit state, 300, (day, url) => day < 100 or url != "https://a/1")
+  (missed, _) = season.visits.first_where(((day, url)) => day >= 100 and url == "https://a/1")
+    else panic("it's visited")
+  expect season.first_retired == Map.of_pairs([("https://a/1", missed + 31)])
 }
