@@ -18,7 +18,14 @@ pub fn Shares.total(self) -> Int { @retry + @new + @changing }
 
 // How much of a budget, or of a site's limit, is open to any kind of page before the shares have
 // had their turn.
-pub fn Shares.open_part_of(self, limit: Budget) -> Int { (limit * (100 - @total())).ceil_div(100) }
+pub fn Shares.open_part_of(self, limit: Budget) -> Int {
+  claim 100 * (result - 1) < limit * (100 - @retry - @new - @changing) <= 100 * result
+
+  // Shares never close the open part, or raise a limit.
+  claim min(limit, 1) <= result <= limit
+
+  (limit * (100 - @total())).ceil_div(100)
+}
 
 // How many of the budget's places are set aside for this kind.
 pub fn Shares.places_for(self, kind: Kind, budget: Budget) -> Int {
@@ -30,4 +37,13 @@ pub fn Shares.places_for(self, kind: Kind, budget: Budget) -> Int {
   }
 
   budget * share / 100
+}
+
+// However they're rounded, the open part can't use up a share's places, nor one share another's.
+pub proof fn shares_fit_the_budget(shares: Shares, budget: Budget) {
+  claim shares.open_part_of(budget)
+      + shares.places_for(:retry, budget)
+      + shares.places_for(:new, budget)
+      + shares.places_for(:changing, budget)
+    <= budget
 }

@@ -115,6 +115,10 @@ test "a place on a list keeps its position and its kind" {
   expect is_kept == is_allowed(keeper_role, state => state.visits.put((0, home.site, "0"), place))
 }
 
+test "a place that an earlier release saved is routine" {
+  expect Place.upgrade(3) == Place { position: 3, kind: :routine }
+}
+
 test "a closed day stays closed" {
   expect is_allowed(keeper_role, state => state.dropped.put(-2, 2))
   expect not is_allowed(keeper_role, state => state.dropped.remove(-2))
