@@ -144,6 +144,28 @@ def tidy():
         server.kill()
 
 
+def share():
+    """Runs every step of the longest list, with every page waiting, and each on a site of its own."""
+    urls = [f"https://site{i:07}.example/" for i in range(PAGES)]
+    urls[:BUDGET] = [url.ljust(LONGEST_URL, "a") for url in urls[:BUDGET]]
+    server = start("share")
+    try:
+        call("PUT", "/limits", {"daily_budget": BUDGET, "site_limit": 1_000})
+        call("PUT", "/shares", {"retry": 30, "new": 30, "changing": 30})
+        send_batches("/pages", "urls", urls)
+        backlog = call("GET", "/backlog")
+        assert backlog["new"]["waiting"] == PAGES and backlog["visits_per_day"] == round(PAGES / 7, 2)
+        assert backlog["most_waiting"] == [{"site": f"site{i:07}.example", "waiting": 1} for i in range(10)]
+
+        today = call("POST", "/today")
+        assert [(page["url"], page["kind"]) for page in today["pages"]] == [(url, "new") for url in urls[:BUDGET]]
+        backlog = call("GET", "/backlog")
+        if backlog["date"] == today["date"]:
+            assert backlog["new"]["waiting"] == PAGES - BUDGET
+    finally:
+        server.kill()
+
+
 for site_count in (10, 100, PAGES):
     crawl(site_count)
     print(f"{site_count} sites:", {route: round(took, 2) for route, took in slowest.items()})
@@ -155,3 +177,7 @@ slowest.clear()
 
 tidy()
 print("one http site:", {route: round(took, 2) for route, took in slowest.items()})
+slowest.clear()
+
+share()
+print("with shares:", {route: round(took, 2) for route, took in slowest.items()})
