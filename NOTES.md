@@ -42,6 +42,8 @@ None.
   never reported on. It's then due again the next day, behind the pages that have waited longer. So
   a page that the crawler won't fetch, or whose move is refused, keeps taking turns until it's
   reported failed, or deleted.
+- A request for the list that runs past midnight is planned again, for the new day. On an index so
+  large that planning takes over a second, it may get a 422 instead, and can be sent again.
 - Asking for the list again fills any room that's left. A lowered limit shortens what's still to
   visit, and a limit of 0 pauses the visits.
 - Retries, witnesses, probes and rechecks all count toward the limits, and keep to an owner's pace.

@@ -19,11 +19,19 @@ data Today is Json { date: time.Date, daily_budget: Int, handed_out: Int, pages:
 fn show_today(caller: Staff<Text>, request: Request) -> Response {
   // Planning looks at every site, which is too long for a change. `hand_out` checks each page
   // again.
-  now = Clock.now()
-  proposed = database.read(request, state => planner.propose(state, day_of(now)))
+  planned_day = day_of(Clock.now())
+  proposed = database.read(request, state => planner.propose(state, planned_day))
   database.write(request, caller, (state, tx) => {
     today = day_of(tx.now)
-    listed = hand_out(edit state, proposed, today)
+    listed = if today == planned_day {
+      hand_out(edit state, proposed, today)
+    } else {
+      // Midnight has passed, and yesterday's plan wouldn't give today's list its shares. If this
+      // takes too long, the request is refused and can be sent again.
+      replanned = planner.propose(state, today)
+      hand_out(edit state, replanned, today)
+    }
+
     pages = listed.map(at => view(state, at, today))
     http.json_of(200, Today {
       date: date_of(today),

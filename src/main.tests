@@ -3,6 +3,7 @@ import server/access_test { Customer }
 import server/request_search
 import server/scenarios { anonymous, becomes_true, kill, start }
 import server/two_worlds
+import ./calendar
 import ./kind { Kind }
 import ./scenes {
   add_pages, ask_for_list, claim_site, delete_page, get_backlog, get_page, keeper, kinds_in,
@@ -873,6 +874,24 @@ test "whatever fails, crawlers that work at once get one list, with its shares" 
     }
 
     expect kinds_in(ask_for_list()) == list
+  })
+}
+
+test "a list that's asked for across midnight is planned for the day that it's dated"
+    with scenarios {
+  early = each(1us, 100us, 1ms, 10ms)
+  with_server(() => {
+    fall_behind()
+    _ = set_limits(4, 10)
+    _ = set_shares(25, 25, 25)
+    _ = ask_for_list()
+    scenarios.move_clock(
+      Moment.epoch() + 24h * (calendar.day_of(Clock.now()) + 1) - Clock.now() - early
+    )
+    reply = simulate(() => ask_for_list())
+    if reply.end is :status(200) and reply.text_at("date") == "2027-03-14" {
+      expect kinds_in(reply) == "r1:routine f1:retry n1:new c1:changing"
+    }
   })
 }
 
