@@ -1,7 +1,11 @@
 # Notes
 
 ## Open questions about the spec
-None.
+Should two weeks of `gone` expire a page that has failed on fewer than five days, or was never
+doubtful? The ticket for `gone` says that a page expires when it's reported `gone` 14 days or more
+after its `gone_since`. It doesn't mention rule 3, so rule 3 wins where they clash. A page that's
+reported `gone` only on days 0 and 14 is doubtful, and it expires at the first `gone` that rule 3
+allows. The usual retries get there on day 15, but an owner's pace of 30 days makes it day 120.
 
 ## Rules that must always hold
 1. A day's list never has more pages than the budget, however often I ask for it.
@@ -24,16 +28,26 @@ None.
 11. With every share at 0, a list has the same pages in the same order as it had before there were
     shares.
 12. A place on the list keeps its kind all day, through reports, deletion and restarts.
+13. If I never report `gone`, every page, site and list is as it was before there was `gone`, apart
+    from the field `gone_since`.
+14. Once a page has answered, its earlier `gone` reports never count against it.
 
 ## Other rules
 - A site is a host name, even on a shared host.
 - An owner is verified by a code that the crawler reads from their site.
-- Expiry takes 5 failed days over at least 30. A failure has no reason.
+- Expiry takes 5 failed days over at least 30. Or it takes a `gone` 14 days or more after the page's
+  `gone_since`, on its fifth failed day or later, when it has been doubtful since an earlier day.
+- `gone` is a failure for the page, and an answer for its site. A retired page only has its recheck
+  put off, but its site has still answered. It isn't a recovery, so hints don't start again.
+- `gone_since` is the day of a page's first `gone` since it last answered. A `gone` on a retired page
+  doesn't set it, `failed` doesn't clear it, and an expired page keeps it.
+- A page whose latest failure was `gone` brings no witness.
 - A site that fails every visit for 180 days has vanished, however seldom it was visited.
 - A day begins at midnight UTC, by the server's clock, which is trusted even when it's ahead. A report
   is dated when it arrives, and may be about any known page, listed or not.
 - A page's second failure in a day is ignored, and so is one after it answered that day. A second
-  change in a day doesn't halve its interval again.
+  change in a day doesn't halve its interval again. A `gone` that's ignored isn't an answer for the
+  site either, though it counts in `recorded`.
 - If the clock is set back, a page that was listed or visited on a later date waits for that date,
   even if it's reported on or deleted meanwhile.
 - Asking for a list drops the oldest one from before yesterday, and closes its day. If the clock is
