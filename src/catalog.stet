@@ -5,8 +5,8 @@ import ./calendar { Day }
 import ./last_days { LastDays }
 import ./page { Page }
 import ./report_rules {
-  can_be_recorded, is_left_alone, is_one_days_work, is_reweighed, is_unweighed, page_follows,
-  site_follows, web_target,
+  can_be_recorded, is_answer, is_left_alone, is_one_days_work, is_reweighed, is_unweighed,
+  page_follows, site_follows, web_target,
 }
 import ./site { Site }
 import ./state { keeps_last_days, State }
@@ -14,14 +14,21 @@ import ./state { keeps_last_days, State }
 // Why one item of a batch was left out. A refused item changes nothing.
 pub type Refusal = bad_url | unknown_page | bad_target
 
-pub type Report = changed(Visited) | unchanged(Visited) | moved(Moved) | failed(Visited)
+// `gone` is a failure for the page, and an answer for its site.
+pub type Report =
+  | changed(Visited)
+  | unchanged(Visited)
+  | moved(Moved)
+  | failed(Visited)
+  | gone(Visited)
+
 pub Report is Json { tag = :member("outcome") }
 pub data Visited { url: Text }
 pub data Moved { url: Text, to: Text }
 
 pub fn Report.url(self) -> Str {
   match self {
-    :changed(visited) | :unchanged(visited) | :failed(visited) => visited.url
+    :changed(visited) | :unchanged(visited) | :failed(visited) | :gone(visited) => visited.url
     :moved(moved) => moved.url
   }
 }
@@ -100,7 +107,7 @@ pub fn record(edit state: State, report: Report, today: Day) {
           old state,
           state,
           other,
-          if report is :failed(_) { none } else { at.site },
+          if is_answer(old state, at, report, today) { at.site } else { none },
           today,
         )
     }
@@ -131,7 +138,7 @@ pub fn record(edit state: State, report: Report, today: Day) {
 
   // Whichever report comes first, a failure is a strike if its site answers that day.
   claim if succeeds and address.parse(report.url()) is some(at) {
-    if report is :failed(_) {
+    if not is_answer(old state, at, report, today) {
       state.sites.row(at.site)?.last_answer != today
         or not is_unweighed(state, at, today)
         or is_unweighed(old state, at, today)
@@ -167,12 +174,18 @@ pub fn record(edit state: State, report: Report, today: Day) {
       if page.is_first_visit_on(today) and not page.is_retired() { site.record_failure(today) }
       page.record_failure(today, site)
     }
+    :gone(_) => {
+      // Where a failure would be ignored, this is no answer either.
+      if not page.is_first_visit_on(today) { return }
+      site.record_answer(today)
+      page.record_failure(today, site)
+    }
   }
 
   prove page.last_days().keeps((old state).last_days(at))
   has_answered = report is not :failed(_)
   if has_answered { site.record_answer(today) }
-  if has_answered and was_failing { site.record_recovery(today) }
+  if was_failing and page.failed_days() == 0 { site.record_recovery(today) }
   state.sites.put(at.site, site)
   state.pages.put(at, page)
   prove every other: Address { keeps_last_days(old state, state, other) }

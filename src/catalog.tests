@@ -30,6 +30,10 @@ fn State.fail_on(edit self, names: Str, today: Day) {
   }
 }
 
+fn State.say_gone(edit self, name: Str, today: Day) {
+  record(edit self, :gone(Visited { url: url_of(name) }), today)
+}
+
 test "failures during an outage don't make up a page's five strikes" {
   var state = with_pages("home lost")
   for day in [0, 10, 20] { state.fail_on("lost", day) }
@@ -89,6 +93,39 @@ test "hints start again when a failing page recovers, however it answers" {
   if has_moved { state.move_away("flaky", recovers_on) } else { state.answer("flaky", recovers_on) }
   state.fail_on("lost", 8)
   expect state.page("lost").trouble?.hints == 0 and state.page("lost").standing == :live
+}
+
+test "a failing page that's gone hasn't recovered, so hints don't start again" {
+  var state = with_pages("home lost post")
+  for day in [0, 2, 4, 6] {
+    if day > 0 { state.answer("home", day - 1) }
+    state.fail_on("lost", day)
+  }
+
+  state.fail_on("post", 6)
+  state.say_gone("post", 7)
+  state.fail_on("lost", 8)
+  expect state.page("lost").trouble?.hints == 4 and state.page("lost").standing == :doubtful
+}
+
+test "a `gone` changes nothing if the clock has been set back to before the page's last report" {
+  var state = with_pages("post x y")
+  state.fail_on("post", 5)
+  state.fail_on("x y", 4)
+  (page, site) = (state.page("post"), state.site("a"))
+  state.say_gone("post", 4)
+  expect state.page("post") == page and state.site("a") == site
+  expect state.page("x").trouble?.strikes == 0
+}
+
+test "a retired page that's gone wakes its site, and makes that day's failures strikes" {
+  var state = with_pages("old x y z")
+  state.move_away("old", 0)
+  state.fail_on("x y z", 1)
+  expect state.condition() == :asleep
+
+  state.say_gone("old", 1)
+  expect state.condition() == :awake and state.page("x").trouble?.strikes == 1
 }
 
 test "a strike is one hint, whether or not the site had answered on the days between" {

@@ -278,6 +278,73 @@ test "the parts of the retired list have each expired or moved page once, and no
   })
 }
 
+const post = "https://ann.example/post"
+
+fn anns_site() -> scenarios.Reply { keeper().get("/sites/ann.example") }
+
+// Returns a page's standing, failed days and strikes.
+fn record_of(url: Str) -> (Text, Int, Int) {
+  page = get_page(url)
+  (page.text_at("standing"), page.int_at("failed_days"), page.int_at("strikes"))
+}
+
+test "a page that's gone wakes its site, and makes that day's failures strikes" with scenarios {
+  with_server(() => {
+    (a, b, c) = ("{home}a", "{home}b", "{home}c")
+    add_and_report("failed", [a, b, c])
+    expect anns_site().text_at("condition") == "asleep"
+
+    pass_days(1)
+    _ = report("failed", [a])
+    _ = report("gone", [b])
+    expect anns_site().text_at("condition") == "awake"
+    expect anns_site().text_at("last_answer") == "2027-03-02"
+    expect record_of(a) == ("live", 2, 1) and record_of(b) == ("live", 2, 1)
+    expect record_of(c) == ("live", 1, 0)
+  })
+}
+
+test "`gone` is ignored after another report on the page that day" with scenarios {
+  with_server(() => {
+    (a, b) = ("{home}a", "{home}b")
+    _ = add_pages([a, b])
+    batch = `{"reports":[{"url":"https://ann.example/a","outcome":"failed"},`
+      + `{"url":"https://ann.example/a","outcome":"gone"}]}`
+    expect keeper().post("/reports", batch).int_at("recorded") == 2
+    expect record_of(a) == ("live", 1, 0) and anns_site().json_at("last_answer") == "null"
+
+    pass_days(1)
+    _ = report("unchanged", [b])
+    _ = report("gone", [b])
+    expect record_of(b) == ("live", 0, 0)
+  })
+}
+
+test "`gone` takes only the address of a known page" with scenarios {
+  with_server(() => {
+    expect report("gone", [post]).text_at("refused.0.reason") == "unknown_page"
+    _ = add_pages([post])
+    batch =
+      `{"reports":[{"url":"https://ann.example/post","outcome":"gone","to":"https://bo.example/"}]}`
+    expect keeper().post("/reports", batch).status() == 400
+    expect record_of(post) == ("live", 0, 0)
+  })
+}
+
+test "a moved page that's gone stays moved, and its site has answered" with scenarios {
+  with_server(() => {
+    url = "{home}old"
+    _ = add_pages([url])
+    _ = report_move(url, "https://bo.example/")
+    pass_days(60)
+    _ = report("gone", [url])
+    page = get_page(url)
+    expect record_of(url) == ("moved", 0, 0) and page.text_at("moved_to") == "https://bo.example/"
+    expect page.text_at("due") == "2027-06-29"
+      and anns_site().text_at("last_answer") == "2027-04-30"
+  })
+}
+
 test "a site has the usual limit unless it's given its own" with scenarios {
   with_server(() => {
     _ = add_pages([home])

@@ -23,6 +23,15 @@ pub spec fn web_target(report: Report) -> Address? {
   address.parse(moved.to)
 }
 
+// Whether the report, which is about the page at `at`, is an answer from its site.
+pub spec fn is_answer(before: State, at: Address, report: Report, today: Day) -> Bool {
+  match report {
+    :changed(_) | :unchanged(_) | :moved(_) => true
+    :failed(_) => false
+    :gone(_) => before.pages.row(at) is some(page) and not is_ignored(page, today)
+  }
+}
+
 // The page that the report is about, which is at `at`.
 pub spec fn page_follows(
   before: State,
@@ -49,7 +58,10 @@ pub spec fn page_follows(
       } else {
         page.moved_to == some(moved.to)
       }
-    :failed(_) => page.interval == was.interval
+    :failed(_) | :gone(_) => page.interval == was.interval
+      and page.last_answer == was.last_answer
+      and page.moved_to == was.moved_to
+      and (not is_ignored(was, today) or page == was)
       and not page.is_first_visit_on(today)
       and worsens_fairly(was, page, today, site)
       and if is_counted(was, today) {
@@ -64,10 +76,14 @@ spec fn has_answered(page: Page, today: Day) -> Bool {
   page.trouble is none and page.last_visit == today
 }
 
-// Whether a failure of this page counts, against it and toward its site's silence.
+// Whether a failure of this page, of either sort, changes nothing at all.
+spec fn is_ignored(page: Page, today: Day) -> Bool {
+  page.last_visit is some(last) and last >= today
+}
+
+// Whether a failure of this page counts against it, and a `failed` toward its site's silence.
 spec fn is_counted(page: Page, today: Day) -> Bool {
-  (page.standing is :live or page.standing is :doubtful)
-    and if page.last_visit is some(last) { last < today } else { true }
+  (page.standing is :live or page.standing is :doubtful) and not is_ignored(page, today)
 }
 
 // That page's site.
@@ -81,11 +97,12 @@ pub spec fn site_follows(
   page = before.pages.row(at) else return false
   was = before.sites.row(at.site) else return false
   site = after.sites.row(at.site) else return false
-  if report is not :failed(_) {
+  if is_answer(before, at, report, today) {
+    has_recovered = page.trouble is not none and report is not :gone(_)
     return site.condition() is :awake
       and site.last_answer == today
       and site.own_limit == was.own_limit
-      and site.last_recovery == if page.trouble is none { was.last_recovery } else { some(today) }
+      and site.last_recovery == if has_recovered { some(today) } else { was.last_recovery }
   }
 
   if not is_counted(page, today) or was.has_answered_since(today) { return site == was }
