@@ -178,7 +178,7 @@ pub fn record(edit state: State, report: Report, today: Day) {
       // Where a failure would be ignored, this is no answer either.
       if not page.is_first_visit_on(today) { return }
       site.record_answer(today)
-      page.record_failure(today, site)
+      page.record_failure(today, site, is_gone: true)
     }
   }
 

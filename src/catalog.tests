@@ -128,6 +128,20 @@ test "a retired page that's gone wakes its site, and makes that day's failures s
   expect state.condition() == :awake and state.page("x").trouble?.strikes == 1
 }
 
+test "a page that expired without a `gone` only has its recheck put off by one" {
+  var state = with_pages("home lost")
+  for day in 0..=40 by 10 {
+    state.answer("home", day)
+    state.fail_on("lost", day)
+  }
+
+  before = state.page("lost")
+  state.say_gone("lost", 110)
+  page = state.page("lost")
+  expect page.standing == :expired and page.since == 40 and page.due == 180
+  expect page.trouble == before.trouble and page.gone_since() is none
+}
+
 test "a strike is one hint, whether or not the site had answered on the days between" {
   var state = with_pages("home lost")
   state.fail_on("lost", 0)

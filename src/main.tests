@@ -312,11 +312,12 @@ test "`gone` is ignored after another report on the page that day" with scenario
       + `{"url":"https://ann.example/a","outcome":"gone"}]}`
     expect keeper().post("/reports", batch).int_at("recorded") == 2
     expect record_of(a) == ("live", 1, 0) and anns_site().json_at("last_answer") == "null"
+    expect get_page(a).json_at("gone_since") == "null"
 
     pass_days(1)
     _ = report("unchanged", [b])
     _ = report("gone", [b])
-    expect record_of(b) == ("live", 0, 0)
+    expect record_of(b) == ("live", 0, 0) and get_page(b).json_at("gone_since") == "null"
   })
 }
 
@@ -340,8 +341,26 @@ test "a moved page that's gone stays moved, and its site has answered" with scen
     _ = report("gone", [url])
     page = get_page(url)
     expect record_of(url) == ("moved", 0, 0) and page.text_at("moved_to") == "https://bo.example/"
+    expect page.json_at("gone_since") == "null"
     expect page.text_at("due") == "2027-06-29"
       and anns_site().text_at("last_answer") == "2027-04-30"
+  })
+}
+
+test "`gone_since` is the first `gone` since the page last answered" with scenarios {
+  answer = each("changed", "unchanged", "moved")
+  with_server(() => {
+    add_and_report("failed", [post])
+    expect get_page(post).json_at("gone_since") == "null"
+    for outcome in ["gone", "gone", "failed"] {
+      pass_days(1)
+      _ = report(outcome, [post])
+      expect get_page(post).text_at("gone_since") == "2027-03-02"
+    }
+
+    _ = if answer == "moved" { report_move(post, new_home) } else { report(answer, [post]) }
+    expect get_page(post).json_at("gone_since") == "null"
+    if answer == "moved" { expect get_page(new_home).json_at("gone_since") == "null" }
   })
 }
 

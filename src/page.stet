@@ -162,6 +162,8 @@ pub fn Page.due_at(self, pace: Pace) -> Int { max(@due, @rested_on(pace) else @d
 
 pub fn Page.failed_days(self) -> Int { @trouble?.streak.days else 0 }
 
+pub fn Page.gone_since(self) -> Day? { @trouble?.gone_since }
+
 // The more of these it has, the less likely another visit is to bring an answer.
 pub fn Page.fruitless_visits(self) -> Int { @failed_days() + @misses }
 
@@ -175,8 +177,8 @@ pub fn Page.is_retired(self) -> Bool {
   }
 }
 
-// `site` already has this failure in it.
-pub fn Page.record_failure(edit self, today: Day, site: Site) {
+// `site` already has this report in it, which is an answer there if the page `is_gone`.
+pub fn Page.record_failure(edit self, today: Day, site: Site, is_gone: Bool = false) {
   claim @interval == old @interval
   claim @failed_days() == old @failed_days()
     or (@failed_days() == old @failed_days() + 1 and (old self).is_first_visit_on(today))
@@ -206,12 +208,10 @@ pub fn Page.record_failure(edit self, today: Day, site: Site) {
   @last_visit = today
   @misses = 0
   if not @is_retired() {
-    if edit @trouble is some(trouble) {
-      trouble.add(today, site)
-    } else {
-      @trouble = Trouble(today)
-    }
-
+    var trouble = @trouble else Trouble(today)
+    trouble.add(today, site)
+    if is_gone { trouble.mark_gone() }
+    @trouble = trouble
     @due = today + retry_waits[min(@failed_days(), retry_waits.size) - 1]
     @judge(today, site)
   } else {

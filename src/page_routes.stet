@@ -108,6 +108,7 @@ data PageView {
   last_answer: time.Date?,
   failed_days: Int,
   strikes: Int,
+  gone_since: time.Date?,
 }
 
 PageView is Json { writes_null = true }
@@ -127,6 +128,7 @@ fn show_page(_: Staff<Text>, request: Request, wanted: Wanted) -> PageView {
       last_answer: page.last_answer.map(day => date_of(day)),
       failed_days: page.failed_days(),
       strikes: page.trouble?.strikes else 0,
+      gone_since: page.gone_since().map(day => date_of(day)),
     }
   })
 }

@@ -16,6 +16,7 @@ pub type Trouble {
   pub readonly strikes: Int = 0,
   pub readonly hints: Int = 0,
   latest: Evidence = :no_sign,
+  pub readonly gone_since: Day? = none,  // the first of these failures that was reported as `gone`
 }
   // No failed day gives two strikes, or two hints.
   claim 0 <= @strikes <= @streak.days - Int(@latest is not :strike)
@@ -39,6 +40,9 @@ pub fn Trouble.add(edit self, today: Day, site: Site) {
 
   @streak.add(today)
 }
+
+// The latest failure was reported as `gone`.
+pub fn Trouble.mark_gone(edit self) { @gone_since = @gone_since else @streak.last }
 
 // Reports come in any order, so a site's answer may arrive after that day's failure.
 pub fn Trouble.weigh_latest(edit self, site: Site) {
