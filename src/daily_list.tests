@@ -30,6 +30,10 @@ fn State.fail_on(edit self, names: Str, today: Day) {
   }
 }
 
+fn State.say_gone(edit self, name: Str, today: Day) {
+  catalog.record(edit self, :gone(Visited { url: url_of(name) }), today)
+}
+
 fn State.move(edit self, name: Str, to: Str, today: Day) {
   catalog.record(edit self, :moved(Moved { url: url_of(name), to: url_of(to) }), today)
 }
@@ -214,6 +218,16 @@ test "no witness is sent once the site has answered that day" {
   state.answer("a2", 0)
   state.answer("a3", 1)
   expect state.list(1) == "a1"
+}
+
+test "a failure that's ignored doesn't decide whether a page brings a witness" {
+  (is_gone_first, list) = each((true, "a1"), (false, "a1 a2"))
+  var state = with_pages("a1 a2", 9, 9)
+  state.answer("a2", 0)
+  if is_gone_first { state.say_gone("a1", 0) }
+  state.fail_on("a1", 0)
+  state.say_gone("a1", 0)
+  expect state.list(1) == list
 }
 
 test "an expired page's recheck needs no witness" {

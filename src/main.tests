@@ -364,6 +364,43 @@ test "`gone_since` is the first `gone` since the page last answered" with scenar
   })
 }
 
+const front = "https://ann.example/home"
+
+// The last two leave a site's open part just one page, so that any witness comes in a later step.
+fn try_each_set_of_shares() {
+  (retry, new) = each((0, 0), (30, 30), (90, 0), (0, 90))
+  expect set_shares(retry, new, 0).status() == 200
+}
+
+test "a page that's gone brings no witness, but its site's other failing pages do" with scenarios {
+  has_slow_page = each(false, true)
+  with_server(() => {
+    try_each_set_of_shares()
+    add_and_report("unchanged", [front])
+    add_and_report("gone", [post])
+    if has_slow_page { add_and_report("failed", ["{home}slow"]) }
+    pass_days(1)
+    expect kinds_in(ask_for_list())
+      == if has_slow_page {
+        "ann/post:retry ann/slow:retry ann/home:retry"
+      } else {
+        "ann/post:retry"
+      }
+  })
+}
+
+test "a page that fails after it was gone brings a witness again" with scenarios {
+  with_server(() => {
+    try_each_set_of_shares()
+    add_and_report("unchanged", [front])
+    add_and_report("gone", [post])
+    pass_days(1)
+    _ = report("failed", [post])
+    pass_days(2)
+    expect kinds_in(ask_for_list()) == "ann/home:retry ann/post:retry"
+  })
+}
+
 test "a site has the usual limit unless it's given its own" with scenarios {
   with_server(() => {
     _ = add_pages([home])

@@ -164,6 +164,11 @@ pub fn Page.failed_days(self) -> Int { @trouble?.streak.days else 0 }
 
 pub fn Page.gone_since(self) -> Day? { @trouble?.gone_since }
 
+// A page that was last reported `gone` is likely to be so again, and then its site has answered.
+pub fn Page.needs_witness(self) -> Bool {
+  @trouble is some(trouble) and not trouble.is_latest_gone and not @is_retired()
+}
+
 // The more of these it has, the less likely another visit is to bring an answer.
 pub fn Page.fruitless_visits(self) -> Int { @failed_days() + @misses }
 

@@ -1,5 +1,6 @@
 // The planner as it was before there were shares, which shares.tests compares the real one with.
-// Only `percent` is new, which cuts the budget and each site's limit. Don't merge the two.
+// Only two things are new: `percent`, which cuts the budget and each site's limit, and that a page
+// whose latest failure was `gone` brings no witness. Don't merge the two planners.
 import ./address { Address }
 import ./calendar { Day }
 import ./page { Page }
@@ -58,7 +59,8 @@ fn due_pages(state: State, name: Str, today: Day, first_turn: Int, count: Int) -
     (at, page) = (row.key(), row.value())
     due = page.due_at(pace)
     if due <= today and not state.is_listed(at, today) {
-      is_failing = page.failed_days() > 0 and not page.is_retired()
+      was_gone = page.trouble?.is_latest_gone == true
+      is_failing = page.failed_days() > 0 and not page.is_retired() and not was_gone
       proposals.push(Proposal { at, turn: first_turn + proposals.size, due, is_failing })
     }
   }

@@ -16,7 +16,7 @@ data Proposal {
   kind: Kind,
   turn: Int,
   due: Int,
-  is_failing: Bool = false,
+  needs_witness: Bool = false,
   is_probe: Bool = false,
 }
 
@@ -155,8 +155,8 @@ fn due_pages(
     (at, page) = (row.key(), row.value())
     (due, kind) = (page.due_at(pace), kind_of(page, site))
     if due <= plan.today and step.takes(kind) and not plan.has(state, at) {
-      is_failing = page.failed_days() > 0 and not page.is_retired()
-      proposals.push(Proposal { at, kind, turn: first_turn + proposals.size, due, is_failing })
+      needs_witness = page.needs_witness()
+      proposals.push(Proposal { at, kind, turn: first_turn + proposals.size, due, needs_witness })
     }
   }
 
@@ -176,7 +176,7 @@ fn witness_for(plan: Plan, state: State, site: Site, failing: Proposal) -> Propo
 }
 
 fn add_witness(edit proposals: List<Proposal>, plan: Plan, state: State, site: Site) {
-  position = proposals.find_where(proposal => proposal.is_failing) else return
+  position = proposals.find_where(proposal => proposal.needs_witness) else return
   witness = witness_for(plan, state, site, proposals[position]) else return
   if proposals[..position].any(earlier => earlier.at == witness.at) { return }
 
@@ -191,7 +191,7 @@ fn add_missing_witnesses(edit plan: Plan, state: State) {
   var witnesses = List<Proposal>(), seen = Set<Text>()
   for proposal in plan.added {
     name = proposal.at.site
-    if not proposal.is_failing or seen.has(name) { continue }
+    if not proposal.needs_witness or seen.has(name) { continue }
     seen.add(name)
     if plan.count_on(state, name) < state.site_limit(name)
         and witness_for(plan, state, state.site(name), proposal) is some(witness) {

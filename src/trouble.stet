@@ -17,6 +17,7 @@ pub type Trouble {
   pub readonly hints: Int = 0,
   latest: Evidence = :no_sign,
   pub readonly gone_since: Day? = none,  // the first of these failures that was reported as `gone`
+  pub readonly is_latest_gone: Bool = false,
 }
   // No failed day gives two strikes, or two hints.
   claim 0 <= @strikes <= @streak.days - Int(@latest is not :strike)
@@ -30,6 +31,7 @@ pub fn Trouble.new(today: Day) -> Trouble { Trouble { streak: Streak(today) } }
 pub fn Trouble.add(edit self, today: Day, site: Site) {
   if today <= @streak.last { return }
   @latest = :no_sign
+  @is_latest_gone = false
   if site.last_recovery is some(day) and day >= @streak.last {
     // This site comes and goes, so its answers on other days say nothing about this page.
     @hints = 0
@@ -42,7 +44,10 @@ pub fn Trouble.add(edit self, today: Day, site: Site) {
 }
 
 // The latest failure was reported as `gone`.
-pub fn Trouble.mark_gone(edit self) { @gone_since = @gone_since else @streak.last }
+pub fn Trouble.mark_gone(edit self) {
+  @gone_since = @gone_since else @streak.last
+  @is_latest_gone = true
+}
 
 // Reports come in any order, so a site's answer may arrive after that day's failure.
 pub fn Trouble.weigh_latest(edit self, site: Site) {
