@@ -142,6 +142,49 @@ test "a page that expired without a `gone` only has its recheck put off by one" 
   expect page.trouble == before.trouble and page.gone_since() is none
 }
 
+test "however long a page has been gone, it expires only on its fifth failed day or later" {
+  gap = each(14, 30, 1_000)
+  var state = with_pages("post")
+  for i, standing in [Standing.live, :doubtful, :doubtful, :doubtful, :expired] {
+    state.say_gone("post", i * gap)
+    expect state.page("post").standing == standing
+  }
+}
+
+test "a page that has been gone for two weeks is still doubtful for a day first" {
+  var state = with_pages("post")
+  state.say_gone("post", 0)
+  for day in [1, 3, 7] { state.fail_on("post", day) }
+  expect state.page("post").standing == :live
+
+  for _ in 0..2 { state.say_gone("post", 15) }
+  expect state.page("post").standing == :doubtful and state.page("post").failed_days() == 5
+  state.say_gone("post", 16)
+  expect state.page("post").standing == :expired
+}
+
+test "a `failed` doesn't end the two weeks, even as a strike" {
+  is_answer_first = each(true, false)
+  var state = with_pages("home post")
+  for day in [0, 1, 3, 14] { state.say_gone("post", day) }
+  if is_answer_first { state.answer("home", 15) }
+  state.fail_on("post", 15)
+  state.say_gone("post", 15)
+  state.answer("home", 15)
+  expect state.page("post").standing == :doubtful and state.page("post").trouble?.strikes == 5
+}
+
+test "a `gone` is a strike that can end a month of failures, without waiting two weeks" {
+  var state = with_pages("home post")
+  for day in [0, 10, 20, 29] {
+    state.answer("home", day)
+    state.fail_on("post", day)
+  }
+
+  state.say_gone("post", 30)
+  expect state.page("post").standing == :expired
+}
+
 test "a strike is one hint, whether or not the site had answered on the days between" {
   var state = with_pages("home lost")
   state.fail_on("lost", 0)

@@ -1,4 +1,5 @@
 import tasks
+import time
 import server/access_test { Customer }
 import server/request_search
 import server/scenarios { anonymous, becomes_true, kill, start }
@@ -398,6 +399,93 @@ test "a page that fails after it was gone brings a witness again" with scenarios
     _ = report("failed", [post])
     pass_days(2)
     expect kinds_in(ask_for_list()) == "ann/home:retry ann/post:retry"
+  })
+}
+
+// Moves the clock to this many days after the scene began.
+fn go_to_day(day: Int) {
+  first = time.Date.parse("2027-03-01") else panic("it's a date")
+  pass_days(first.day_number() + day - calendar.day_of(Clock.now()))
+}
+
+fn report_post(outcome: Str, days: [Int]) {
+  for day in days {
+    go_to_day(day)
+    expect report(outcome, [post]).int_at("recorded") == 1
+  }
+}
+
+test "a page that stays gone expires in about two weeks, and comes back if it answers"
+    with scenarios {
+  with_server(() => {
+    add_and_report("unchanged", [front])
+    add_and_report("gone", [post])
+    expect record_of(post) == ("live", 1, 1) and get_page(post).json_at("last_answer") == "null"
+    expect get_page(post).text_at("gone_since") == "2027-03-01"
+
+    for day in [1, 3, 7] {
+      go_to_day(day)
+      if day < 7 { expect kinds_in(ask_for_list()) == "ann/post:retry" }
+      _ = report("gone", [post])
+      expect get_page(post).text_at("standing") == "doubtful" and retired().is_empty()
+      expect get_page(post).text_at("since") == "2027-03-02"
+    }
+
+    expect get_page(post).text_at("due") == "2027-03-16"
+    for (day, due) in [(15, "2027-05-15"), (75, "2027-07-14")] {
+      report_post("gone", [day])
+      expect record_of(post) == ("expired", 5, 5) and retired() == [post]
+      expect get_page(post).text_at("since") == "2027-03-16"
+        and get_page(post).text_at("due") == due
+    }
+
+    report_post("changed", [135])
+    expect record_of(post) == ("live", 0, 0) and retired().is_empty()
+    expect get_page(post).json_at("gone_since") == "null"
+  })
+}
+
+test "a page that's gone expires on the fourteenth day, even across a restart" with scenarios {
+  with_server(() => {
+    _ = add_pages([post])
+    report_post("gone", [0, 1, 3, 7, 13])
+    expect record_of(post) == ("doubtful", 5, 5)
+
+    kill()
+    start([])
+    report_post("gone", [14])
+    expect record_of(post) == ("expired", 6, 6)
+    expect get_page(post).text_at("gone_since") == "2027-03-01"
+  })
+}
+
+test "an answer starts the two weeks again" with scenarios {
+  with_server(() => {
+    _ = add_pages([post])
+    report_post("gone", [0, 1, 3, 7])
+    report_post("unchanged", [10])
+    report_post("gone", [11, 12, 14, 18, 24])
+    expect record_of(post) == ("doubtful", 5, 5)
+    expect get_page(post).text_at("gone_since") == "2027-03-12"
+    report_post("gone", [25])
+    expect record_of(post) == ("expired", 6, 6)
+  })
+}
+
+test "the two weeks begin and end with a `gone`, and not with any failure" with scenarios {
+  with_server(() => {
+    _ = add_pages([front, post])
+    for day in [0, 1, 3, 7] {
+      report_post("failed", [day])
+      _ = report("unchanged", [front])
+    }
+
+    report_post("gone", [8, 15])
+    report_post("failed", [22])
+    expect record_of(post) == ("doubtful", 7, 6)
+    expect get_page(post).text_at("gone_since") == "2027-03-09"
+    report_post("gone", [23])
+    expect record_of(post) == ("expired", 8, 7)
   })
 }
 

@@ -40,7 +40,12 @@ pub type Page {
   claim (@standing is :moved) == (@moved_to is not none)
   claim if @trouble is some(trouble) { @last_visit is some(last) and last >= trouble.streak.last }
   claim if @standing is :expired {
-    @trouble is some(trouble) and trouble.streak.days >= 5 and trouble.streak.span >= 30
+    @trouble is some(trouble)
+      and trouble.streak.days >= 5
+      and (trouble.streak.span >= 30
+        or (trouble.is_latest_gone
+          and trouble.gone_since is some(first)
+          and trouble.streak.last - first >= 14))
   }
 
 pub Page is store.Row
@@ -243,6 +248,10 @@ pub spec fn worsens_in_order(before: Page, after: Page, today: Day) -> Bool {
 spec fn Page.strikes(self) -> Int { @trouble?.strikes else 0 }
 spec fn Page.hints(self) -> Int { @trouble?.hints else 0 }
 
+pub spec fn Page.is_gone_after_two_weeks(self, today: Day) -> Bool {
+  @trouble?.is_latest_gone == true and @gone_since() is some(first) and today - first >= 14
+}
+
 // Failures during an outage count for nothing, unless the site has vanished. A strike takes an
 // answer from the site on the same day, and a hint takes one then or since the previous failure.
 // Hints start again once another failing page of the site has recovered.
@@ -255,7 +264,7 @@ pub spec fn worsens_on_evidence(before: Page, after: Page, today: Day, site: Sit
     and day >= trouble.streak.last
   has_grounds = match after.standing {
     :doubtful => after.strikes() >= 2 or after.hints() >= 4
-    :expired => after.strikes() >= 5 or after.hints() >= 12
+    :expired => after.strikes() >= 5 or after.hints() >= 12 or after.is_gone_after_two_weeks(today)
     :live | :moved => false
   }
 
@@ -292,7 +301,7 @@ pub fn Page.judge(edit self, today: Day, site: Site) {
   if @standing is :live and trouble.raises_doubt(site) {
     @standing = :doubtful
     @since = today
-  } else if @standing is :doubtful and @since < today and trouble.shows_page_is_gone(site) {
+  } else if @standing is :doubtful and @since < today and trouble.shows_page_is_dead(site) {
     @standing = :expired
     @since = today
     @put_off_recheck(today)

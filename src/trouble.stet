@@ -1,8 +1,11 @@
-// A page's failures since it last answered, and how far they show that the page itself is gone.
+// A page's failures since it last answered, and how far they show that the page itself is dead.
 import server/store
 import ./calendar { Day }
 import ./site { Site }
 import ./streak { Streak }
+
+// How long a page that's reported `gone` is given to come back.
+const days_to_stay_gone = 14
 
 // What the rest of the site says about one failure:
 // - `no_sign`: it hasn't answered since the page's previous failure, so it may be down.
@@ -67,11 +70,17 @@ pub fn Trouble.raises_doubt(self, site: Site) -> Bool {
   }
 }
 
-pub fn Trouble.shows_page_is_gone(self, site: Site) -> Bool {
-  if @streak.days < 5 or @streak.span < 30 { return false }
+pub fn Trouble.shows_page_is_dead(self, site: Site) -> Bool {
+  if @streak.days < 5 { return false }
+  if @has_stayed_gone() and site.condition() is :awake { return true }
+  if @streak.span < 30 { return false }
   match site.condition() {
     :awake => @latest is not :no_sign and (@strikes >= 5 or @hints >= 12)
     :asleep => false
     :vanished => true
   }
+}
+
+fn Trouble.has_stayed_gone(self) -> Bool {
+  @is_latest_gone and @gone_since is some(first) and @streak.last - first >= days_to_stay_gone
 }
