@@ -38,7 +38,9 @@ allows. The usual retries get there on day 15, but an owner's pace of 30 days ma
 - Expiry takes 5 failed days over at least 30. Or it takes a `gone` 14 days or more after the page's
   `gone_since`, on its fifth failed day or later, when it has been doubtful since an earlier day.
 - `gone` is a failure for the page, and an answer for its site. A retired page only has its recheck
-  put off, but its site has still answered. It isn't a recovery, so hints don't start again.
+  put off, but its site has still answered.
+- A failing page's `gone` starts its site's hints again only if the site was asleep or had vanished.
+  Otherwise a site that's only up on some days could lose its healthy pages, against rule 4.
 - `gone_since` is the day of a page's first `gone` since it last answered. A `gone` on a retired page
   doesn't set it, `failed` doesn't clear it, and an expired page keeps it.
 - A page whose latest failure was `gone` brings no witness.

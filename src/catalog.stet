@@ -177,6 +177,9 @@ pub fn record(edit state: State, report: Report, today: Day) {
     :gone(_) => {
       // Where a failure would be ignored, this is no answer either.
       if not page.is_first_visit_on(today) { return }
+
+      // This site comes and goes, so its 410s mustn't pile up as hints against its other pages.
+      if was_failing and site.condition() is not :awake { site.record_recovery(today) }
       site.record_answer(today)
       page.record_failure(today, site, is_gone: true)
     }

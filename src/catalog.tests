@@ -95,17 +95,18 @@ test "hints start again when a failing page recovers, however it answers" {
   expect state.page("lost").trouble?.hints == 0 and state.page("lost").standing == :live
 }
 
-test "a failing page that's gone hasn't recovered, so hints don't start again" {
-  var state = with_pages("home lost post")
+test "hints start again when a failing page is gone only if that wakes its site" {
+  (failing, hints, standing) = each(("post", 4, Standing.doubtful), ("post x", 0, Standing.live))
+  var state = with_pages("home lost post x")
   for day in [0, 2, 4, 6] {
     if day > 0 { state.answer("home", day - 1) }
     state.fail_on("lost", day)
   }
 
-  state.fail_on("post", 6)
+  state.fail_on(failing, 6)
   state.say_gone("post", 7)
   state.fail_on("lost", 8)
-  expect state.page("lost").trouble?.hints == 4 and state.page("lost").standing == :doubtful
+  expect state.page("lost").trouble?.hints == hints and state.page("lost").standing == standing
 }
 
 test "a `gone` changes nothing if the clock has been set back to before the page's last report" {

@@ -12,7 +12,9 @@ import ./worlds
 
 data Diary {
   gap: DaysBetweenVisits,                  // what site1's owner has asked for
+  says_gone: Bool,                         // whether the crawler ever reports that
   failed_on: Map<Text, Set<Int>> = Map(),  // by url, since its last answer
+  gone_since: Map<Text, Int> = Map(),
   moved: Set<Text> = Set(),
   last_report: Map<Text, Int> = Map(),         // the latest day, whichever report came last
   handed_out: Map<Int, Set<Address>> = Map(),  // by day
@@ -27,7 +29,7 @@ fn pick_url(edit rng: random.Rng) -> Text { "https://site{rng.below(2)}/{rng.bel
 fn send_report(edit state: State, edit diary: Diary, edit rng: random.Rng, today: Int) {
   url = pick_url(edit rng)
   at = address.parse(url) else panic("it's a web address")
-  interval_before = state.pages.get(at)?.interval else return
+  before = state.pages.get(at) else return
 
   to = pick_url(edit rng).replace("https", ["https", "https", "gemini", "FTP"][rng.below(4)])
 
@@ -36,7 +38,11 @@ fn send_report(edit state: State, edit diary: Diary, edit rng: random.Rng, today
     0 => :changed(Visited { url })
     1 => :unchanged(Visited { url })
     2 => :moved(Moved { url, to })
-    else => :failed(Visited { url })
+    else => if diary.says_gone and rng.below(2) == 0 {
+      :gone(Visited { url })
+    } else {
+      :failed(Visited { url })
+    }
   }
 
   catalog.record(edit state, report, today) catch :bad_target {
@@ -45,12 +51,17 @@ fn send_report(edit state: State, edit diary: Diary, edit rng: random.Rng, today
   }
 
   diary.last_report[url] = max(diary.last_report.get(url) else today, today)
-  if report is :failed(_) { return diary.failed_on.get_or_insert(url, Set()).add(today) }
+  if report is :gone(_) and before.is_first_visit_on(today) and not before.is_retired() {
+    _ = diary.gone_since.get_or_insert(url, today)
+  }
+
+  if report is :failed(_) | :gone(_) { return diary.failed_on.get_or_insert(url, Set()).add(today) }
 
   diary.failed_on[url] = Set()
+  _ = diary.gone_since.swap_remove(url)
   if report is :moved(_) { diary.moved.add(url) } else { _ = diary.moved.swap_remove(url) }
   if report is :changed(_) {
-    expect state.pages.get(at) is some(page) and page.interval <= interval_before
+    expect state.pages.get(at) is some(page) and page.interval <= before.interval
   }
 }
 
@@ -68,6 +79,7 @@ fn add_page(edit state: State, diary: Diary, url: Str, today: Int) {
 fn delete_page(edit state: State, edit diary: Diary, url: Str) {
   _ = catalog.remove(edit state, address.parse(url) else panic("it's a web address"))
   _ = diary.failed_on.swap_remove(url)
+  _ = diary.gone_since.swap_remove(url)
   _ = diary.moved.swap_remove(url)
 }
 
@@ -99,9 +111,13 @@ fn check_pages(state: State, diary: Diary) -> Int {
   for (at, page) in state.pages.all().to_list() {
     is_expired = page.standing is :expired
     if is_expired {
-      expect diary.failed_on.get(at.url) is some(days) and days.size >= 5
+      days = diary.failed_on.get(at.url) else Set()
+      expect days.size >= 5
+      expect days.any(day => page.since - day >= 30)
+        or (diary.gone_since.get(at.url) is some(day) and page.since - day >= 14)
     }
 
+    expect page.gone_since().map(day => Int(day)) == diary.gone_since.get(at.url)
     expect retired.has(at) == (is_expired or diary.moved.has(at.url))
   }
 
@@ -109,12 +125,17 @@ fn check_pages(state: State, diary: Diary) -> Int {
 }
 
 // Returns whether any page expired.
-fn play(seed: u64, deletes: Bool = false, has_shares: Bool = false) -> Bool {
+fn play(
+  seed: u64,
+  deletes: Bool = false,
+  has_shares: Bool = false,
+  says_gone: Bool = false,
+) -> Bool {
   var state = State { limits: Limits { daily_budget: 3, site_limit: 2 } }
   gap: DaysBetweenVisits = [1, 2, 10, 45][Int(seed % 4)]
   pace = Pace { days_between_visits: gap }
   state.claims.insert(("site1", "ann"), Claim { code: "c", is_verified: true, pace })
-  var rng = random.new(seed), diary = Diary { gap }, latest = 100, has_expired = false
+  var rng = random.new(seed), diary = Diary { gap, says_gone }, latest = 100, has_expired = false
   for _ in 0..300 {
     latest += [0, 0, 0, 1, 1, 9, 40][rng.below(7)]
     today = if rng.below(5) == 0 { latest - [1, 1, 1, 2, 9, 40][rng.below(6)] } else { latest }
@@ -145,4 +166,10 @@ test "nor does one in which the shares keep changing" (seed: u64) {
   _ = play(seed, deletes: true, has_shares: true)
 }
 
-test "those histories get as far as an expiry" { expect play(1) and play(2) }
+test "nor does one in which pages are gone" (seed: u64, deletes: Bool) {
+  _ = play(seed, deletes, has_shares: true, says_gone: true)
+}
+
+test "those histories get as far as an expiry" {
+  expect play(1) and play(2) and play(1, says_gone: true)
+}

@@ -98,7 +98,8 @@ pub spec fn site_follows(
   was = before.sites.row(at.site) else return false
   site = after.sites.row(at.site) else return false
   if is_answer(before, at, report, today) {
-    has_recovered = page.trouble is not none and report is not :gone(_)
+    has_recovered =
+      page.trouble is not none and (report is not :gone(_) or was.condition() is not :awake)
     return site.condition() is :awake
       and site.last_answer == today
       and site.own_limit == was.own_limit

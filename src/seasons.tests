@@ -26,13 +26,15 @@ fn State.slow_down(edit self, pace: Pace) {
 fn State.retired(self) -> List<Text> { @pages.all_by(it => it.retired).keys().map(at => at.url) }
 
 // `answers` says whether a page can be fetched on a day. No page ever changes, so the healthy ones
-// are seldom due. The crawler never reports on the pages in `skipped`.
+// are seldom due. The crawler never reports on the pages in `skipped`, and those in `gone` answer
+// with a 410.
 fn crawl(
   edit state: State,
   until: Int,
   answers: fn(Int, Str) -> Bool,
   skipped: List<Text> = [],
   first_day: Int = 0,
+  gone: List<Text> = [],
 ) -> Season {
   var season = Season {}
   for day in first_day..until {
@@ -40,7 +42,14 @@ fn crawl(
     for at in daily_list.hand_out(edit state, proposed, day) {
       if skipped.has(at.url) { continue }
       visited = Visited { url: at.url }
-      report: Report = if answers(day, at.url) { :unchanged(visited) } else { :failed(visited) }
+      report: Report = if not answers(day, at.url) {
+        :failed(visited)
+      } else if gone.has(at.url) {
+        :gone(visited)
+      } else {
+        :unchanged(visited)
+      }
+
       catalog.record(edit state, report, day)
       season.visits.push((day, at.url))
     }
@@ -209,4 +218,53 @@ test "whatever the shares, a dead page on a quiet site expires a month after it'
   (missed, _) = season.visits.first_where(((day, url)) => day >= 100 and url == "https://a/1")
     else panic("it's visited")
   expect season.first_retired == Map.of_pairs([("https://a/1", missed + 31)])
+}
+
+fn pages_from(first: Int, count: Size) -> List<Text> {
+  List.filled_by(count, i => "https://a/{first + i}")
+}
+
+test "a deleted post expires on its fifth visit, 15 days after it's first missed" {
+  var state = site_with(3, 9, 9)
+  if each(false, true) { state.shares = lopsided_shares() }
+  _ = crawl(edit state, 100, (_, _) => true)
+  season = crawl(edit state, 180, (_, _) => true, first_day: 100, gone: ["https://a/1"])
+  days = season.visits.filter(((_, url)) => url == "https://a/1").map(((day, _)) => day)
+  expect days.map(day => day - days[0]) == [0, 1, 3, 7, 15, 75]
+  expect season.first_retired == Map.of_pairs([("https://a/1", days[0] + 15)])
+}
+
+test "a site that deletes 99 of its 100 pages stays awake, and they expire in two months" {
+  var state = site_with(100, 200, 10)
+  _ = crawl(edit state, 20, (_, _) => true)
+  for day in 20..80 {
+    _ = crawl(edit state, day + 1, (_, _) => true, first_day: day, gone: pages_from(1, 99))
+    expect state.site("a").condition() == :awake
+  }
+
+  expect Set.of(state.retired()) == Set.of(pages_from(1, 99))
+}
+
+test "a site that's up on two days each week loses just the pages that are gone" {
+  set_time_limit(120s)
+  (gap, first_day, gone_count, limit) = (each(1, 7, 30), each(0..7), each(1, 10), each(1, 9))
+  var state = site_with(3 + gone_count, 9, limit)
+  state.slow_down(Pace { days_between_visits: gap })
+  gone = pages_from(3, gone_count)
+  season = crawl(edit state, 1_500, (day, _) => (day + first_day) % 7 < 2, gone: gone)
+  expect Set.of(season.first_retired.keys()) == Set.of(gone)
+}
+
+test "a site that falls asleep loses no pages, even one that was gone just before" {
+  var state = site_with(3, 9, 9)
+  season = crawl(edit state, 150, (day, _) => day < 8, gone: ["https://a/1"])
+  expect season.first_retired.is_empty()
+}
+
+test "a site that's up on one day in three, at random, loses no pages but those that are gone" {
+  (seed, gone_count, limit) = (each(0..10), each(1, 20), each(1, 9))
+  var rng = random.new(u64(seed)), state = site_with(2 + gone_count, 9, limit)
+  (is_up, gone) = (List.filled_by(730, _ => rng.below(3) == 0), pages_from(2, gone_count))
+  season = crawl(edit state, 730, (day, _) => is_up[day], gone: gone)
+  expect season.first_retired.keys().all(url => gone.has(url))
 }

@@ -23,7 +23,9 @@ pub data Silence { streak: Streak, failures: Int }
 pub type Site {
   pub own_limit: SiteLimit? = none,
   pub readonly last_answer: Day? = none,
-  pub readonly last_recovery: Day? = none,  // when a page that had been failing last answered
+
+  // When a page that had been failing last answered, or woke the site with a `gone`.
+  pub readonly last_recovery: Day? = none,
   pub readonly silence: Silence? = none,
 }
 

@@ -34,10 +34,11 @@ pub fn pick_limits(edit rng: random.Rng) -> Limits {
 pub fn report_on(edit state: State, edit rng: random.Rng, at: Address, today: Int) {
   visited = Visited { url: at.url }
   is_down = ["site1", "site4", "site7", "site10"].has(at.site) and rng.below(30) > 0
-  report: Report = match if is_down { 0 } else { rng.below(12) } {
+  report: Report = match if is_down { 0 } else { rng.below(14) } {
     0..=2 => :failed(visited)
     3..=6 => :changed(visited)
     7 => :moved(Moved { url: at.url, to: pick_address(edit rng).url })
+    8..=9 => :gone(visited)
     else => :unchanged(visited)
   }
 
