@@ -192,6 +192,7 @@ pub fn record(edit state: State, report: Report, today: Day) {
   state.sites.put(at.site, site)
   state.pages.put(at, page)
   prove every other: Address { keeps_last_days(old state, state, other) }
+  prove not has_answered or not is_unweighed(state, at, today)
   if has_answered { weigh_todays_failures(edit state, at.site, today) }
 }
 
@@ -201,7 +202,9 @@ fn weigh_todays_failures(edit state: State, name: Str, today: Day) {
   claim identical(state, State { ..old state, pages: state.pages })
   claim every at: Address {
     identical(state.pages.row(at), (old state).pages.row(at))
-      or (at.site == name and is_reweighed(old state, state, at, today))
+      or (at.site == name
+        and is_unweighed(old state, at, today)
+        and is_reweighed(old state, state, at, today))
   }
 
   claim every at: Address { at.site != name or not is_unweighed(state, at, today) }
@@ -213,6 +216,7 @@ fn weigh_todays_failures(edit state: State, name: Str, today: Day) {
     invariant every other: Address {
       identical(state.pages.row(other), (old state).pages.row(other))
         or (other.site == name
+          and is_unweighed(old state, other, today)
           and is_reweighed(old state, state, other, today)
           and not is_unweighed(state, other, today))
     }

@@ -189,6 +189,7 @@ pub fn Page.is_retired(self) -> Bool {
 
 // `site` already has this report in it, which is an answer there if the page `is_gone`.
 pub fn Page.record_failure(edit self, today: Day, site: Site, is_gone: Bool = false) {
+  proved require not is_gone or (site.last_answer == today and site.condition() is :awake)
   claim @interval == old @interval
   claim @failed_days() == old @failed_days()
     or (@failed_days() == old @failed_days() + 1 and (old self).is_first_visit_on(today))
@@ -204,6 +205,10 @@ pub fn Page.record_failure(edit self, today: Day, site: Site, is_gone: Bool = fa
       } else {
         true
       }
+  }
+
+  claim if (old self).is_first_visit_on(today) and not (old self).is_retired() {
+    follows_its_reason(old self, self, is_gone, today)
   }
 
   // A site that's asleep loses no pages. Nor does one whose outage hasn't been recognized yet.
@@ -248,7 +253,7 @@ pub spec fn worsens_in_order(before: Page, after: Page, today: Day) -> Bool {
 spec fn Page.strikes(self) -> Int { @trouble?.strikes else 0 }
 spec fn Page.hints(self) -> Int { @trouble?.hints else 0 }
 
-pub spec fn Page.is_gone_after_two_weeks(self, today: Day) -> Bool {
+spec fn Page.is_gone_after_two_weeks(self, today: Day) -> Bool {
   @trouble?.is_latest_gone == true and @gone_since() is some(first) and today - first >= 14
 }
 
@@ -274,6 +279,21 @@ pub spec fn worsens_on_evidence(before: Page, after: Page, today: Day, site: Sit
     and (after.standing == before.standing
       or has_grounds
       or (site.condition() is :vanished and after.failed_days() >= 2))
+}
+
+// Only a `gone` starts the two weeks or ends them. The first one that rule 3 allows does end them.
+pub spec fn follows_its_reason(before: Page, after: Page, is_gone: Bool, today: Day) -> Bool {
+  trouble = after.trouble else return false
+  first = before.gone_since() else today
+  may_expire = before.standing is :doubtful and before.since < today and trouble.streak.days >= 5
+  trouble.is_latest_gone == is_gone
+    and trouble.gone_since == if is_gone { some(first) } else { before.gone_since() }
+    and (not is_gone or after.strikes() == before.strikes() + 1)
+    and if is_gone and today - first >= 14 and may_expire {
+      after.standing is :expired
+    } else {
+      after.standing is not :expired or trouble.streak.span >= 30
+    }
 }
 
 // Whether the page has got the standing that its strikes call for.

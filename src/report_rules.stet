@@ -3,7 +3,7 @@ import ./address { Address }
 import ./calendar { Day }
 import ./catalog { Report }
 import ./last_days { LastDays }
-import ./page { Page, worsens_in_order, worsens_on_evidence }
+import ./page { follows_its_reason, Page, worsens_in_order, worsens_on_evidence }
 import ./site { Site }
 import ./state { State }
 
@@ -65,7 +65,9 @@ pub spec fn page_follows(
       and not page.is_first_visit_on(today)
       and worsens_fairly(was, page, today, site)
       and if is_counted(was, today) {
-        page.failed_days() == was.failed_days() + 1 and page.trouble?.streak.last == today
+        page.failed_days() == was.failed_days() + 1
+          and page.trouble?.streak.last == today
+          and follows_its_reason(was, page, report is :gone(_), today)
       } else {
         page.trouble == was.trouble
       }
@@ -142,6 +144,8 @@ pub spec fn is_reweighed(before: State, after: State, at: Address, today: Day) -
 spec fn keeps_its_record(was: Page, page: Page) -> Bool {
   page.interval == was.interval
     and page.trouble?.streak == was.trouble?.streak
+    and page.gone_since() == was.gone_since()
+    and page.trouble?.is_latest_gone == was.trouble?.is_latest_gone
     and page.last_listed == was.last_listed
     and page.earlier == was.earlier
     and page.last_visit == was.last_visit
