@@ -75,6 +75,7 @@ def crawl(site_count):
         assert server.wait(30) == 0
     finally:
         server.kill()
+        server.wait()
 
 
 def crowd():
@@ -107,6 +108,7 @@ def crowd():
         assert len(call("POST", "/today")["pages"]) == BUDGET - 100
     finally:
         server.kill()
+        server.wait()
 
 
 def tidy():
@@ -142,6 +144,7 @@ def tidy():
         assert call("GET", "/claims", token=session)["claims"][0]["publish_at"] == owned["publish_at"]
     finally:
         server.kill()
+        server.wait()
 
 
 def share():
@@ -164,6 +167,32 @@ def share():
             assert backlog["new"]["waiting"] == PAGES - BUDGET
     finally:
         server.kill()
+        server.wait()
+
+
+def bury():
+    """Wakes a site from a whole day's failures, with a full batch of the longest pages that are gone."""
+    urls = [f"https://old.example/{i}/".ljust(LONGEST_URL, "a") for i in range(BUDGET)]
+    gone, failed = urls[:BATCH], urls[BATCH:]
+    server = start("bury")
+    try:
+        send_batches("/pages", "urls", urls)
+        today = call("GET", "/backlog")["date"]
+        send_batches("/reports", "reports", [{"url": url, "outcome": "failed"} for url in failed])
+        assert call("GET", "/sites/old.example")["condition"] == "asleep"
+        send_batches("/reports", "reports", [{"url": url, "outcome": "gone"} for url in gone])
+
+        server.kill()
+        server.wait()
+        server = start("bury")
+        site = call("GET", "/sites/old.example")
+        pages = [call("GET", f"/page?url={url}") for url in (gone[-1], failed[-1])]
+        assert site["condition"] == "awake"
+        if site["last_answer"] == today:
+            assert [(page["strikes"], page["gone_since"]) for page in pages] == [(1, today), (1, None)]
+    finally:
+        server.kill()
+        server.wait()
 
 
 for site_count in (10, 100, PAGES):
@@ -181,3 +210,7 @@ slowest.clear()
 
 share()
 print("with shares:", {route: round(took, 2) for route, took in slowest.items()})
+slowest.clear()
+
+bury()
+print("pages that are gone:", {route: round(took, 2) for route, took in slowest.items()})
