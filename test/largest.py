@@ -1,36 +1,10 @@
 #!/usr/bin/env python3
 """Runs the built server on a large index, with the largest requests, and kills it midway."""
-import collections, json, os, subprocess, time, urllib.request
+import collections, os
+from serving import BATCH, BUDGET, call, send_batches, slowest, start
 
-TOKEN = "a-long-token-for-the-script"
 PAGES = int(os.environ.get("PAGES", 100_000))
-BUDGET, BATCH, LONGEST_URL = 10_000, 1_000, 2_000
-OWNERS = 1_450  # about as many codes as one file has room for
-slowest = collections.defaultdict(float)
-
-
-def start(data):
-    settings = {**os.environ, "KEEPER_TOKENS": f"keeper:{TOKEN}", "DATA": data}
-    server = subprocess.Popen([os.environ["PROGRAM"]], env=settings, stdout=subprocess.PIPE)
-    assert server.stdout.readline(), "the server didn't start"
-    return server
-
-
-def call(method, path, body=None, token=TOKEN):
-    headers = {"Authorization": f"Bearer {token}", "Content-Type": "application/json"}
-    data = None if body is None else json.dumps(body).encode()
-    request = urllib.request.Request(os.environ["URL"] + path, data, headers, method=method)
-    began = time.monotonic()
-    with urllib.request.urlopen(request, timeout=60) as reply:
-        answer = None if reply.status == 204 else json.load(reply)
-    route = f"{method} /{path.partition('?')[0].split('/')[1]}"
-    slowest[route] = max(slowest[route], time.monotonic() - began)
-    return answer
-
-
-def send_batches(path, field, items):
-    for at in range(0, len(items), BATCH):
-        assert call("POST", path, {field: items[at:at + BATCH]})["refused"] == []
+LONGEST_URL = 2_000
 
 
 def count_retired():
@@ -73,39 +47,6 @@ def crawl(site_count):
 
         server.terminate()
         assert server.wait(30) == 0
-    finally:
-        server.kill()
-        server.wait()
-
-
-def crowd():
-    """Calls each route that reads a pace, when every site has as many verified owners as it can."""
-    sites = [f"site{i}.example" for i in range(10)]
-    server = start("crowd")
-    try:
-        call("PUT", "/limits", {"daily_budget": BUDGET, "site_limit": 1_000})
-        send_batches("/pages", "urls", [f"https://{site}/{i}" for site in sites for i in range(1_000)])
-        sessions = []
-        for i in range(OWNERS):
-            if i % 500 == 499:  # This stands for waiting out the hourly limit on sign-ups.
-                server.terminate()
-                server.wait()
-                server = start("crowd")
-            sessions.append(call("POST", "/join", {"name": f"m{i}", "password": "a long password"})["token"])
-
-        for site in sites:
-            codes = [call("PUT", f"/claims/{site}", token=session)["code"] for session in sessions]
-            assert call("PUT", f"/proofs/{site}", {"text": "\n".join(codes)})["verified_owners"] == OWNERS
-
-        assert [proof["site"] for proof in call("GET", "/proofs")["proofs"]] == sites
-        assert len(call("POST", "/today")["pages"]) == BUDGET
-
-        call("PUT", f"/claims/{sites[0]}/pace", {"pages_per_day": 900}, sessions[700])
-        call("PUT", f"/claims/{sites[0]}/pace", {"days_between_visits": 30}, sessions[900])
-        view = call("GET", f"/sites/{sites[0]}")
-        assert (view["pages_per_day"], view["days_between_visits"]) == (900, 30)
-        assert call("GET", f"/page?url=https://{sites[0]}/0")["standing"] == "live"
-        assert len(call("POST", "/today")["pages"]) == BUDGET - 100
     finally:
         server.kill()
         server.wait()
@@ -199,10 +140,6 @@ for site_count in (10, 100, PAGES):
     crawl(site_count)
     print(f"{site_count} sites:", {route: round(took, 2) for route, took in slowest.items()})
     slowest.clear()
-
-crowd()
-print(f"{OWNERS} owners:", {route: round(took, 2) for route, took in slowest.items()})
-slowest.clear()
 
 tidy()
 print("one http site:", {route: round(took, 2) for route, took in slowest.items()})
