@@ -84,9 +84,9 @@ allows. The usual retries get there on day 15, but an owner's pace of 30 days ma
   a failing page of that site recovers.
 - A stretch in which nobody checked adds at most 30 days to how long a page or a site has been
   failing.
-- A site whose every page is a 404 is treated as asleep too.
-- A site's first answer of the day weighs all its failures of that day at once. After some 200,000
-  of them, that's too much work, and the batch gets a 422.
+- A site whose every page is a 404, and so `failed`, is treated as asleep too.
+- A site's first answer of the day weighs all its failures of that day at once. After some 100,000
+  to 200,000 of them, by the machine, that's too much work, and the batch gets a 422.
 - A move adds its target, on any site, with the old page's interval, and due at once unless it has
   to wait from before a deletion. A target that's already known keeps its own record, and gets
   another visit if it's retired. A move to the page's own address is refused.
