@@ -1,11 +1,7 @@
 # Notes
 
 ## Open questions about the spec
-Should two weeks of `gone` expire a page that has failed on fewer than five days, or was never
-doubtful? The ticket for `gone` says that a page expires when it's reported `gone` 14 days or more
-after its `gone_since`. It doesn't mention rule 3, so rule 3 wins where they clash. A page that's
-reported `gone` only on days 0 and 14 is doubtful, and it expires at the first `gone` that rule 3
-allows. The usual retries get there on day 15, but an owner's pace of 30 days makes it day 120.
+None.
 
 ## Rules that must always hold
 1. A day's list never has more pages than the budget, however often I ask for it.
@@ -25,11 +21,10 @@ allows. The usual retries get there on day 15, but an owner's pace of 30 days ma
    have been listed.
 10. Shares never make a day's first list shorter, and never take a list past the budget, a site's
     limit or an owner's pace.
-11. With every share at 0, a list has the same pages in the same order as it had before there were
-    shares.
+11. Shares of 0 make no difference to which pages are on a list, or to their order.
 12. A place on the list keeps its kind all day, through reports, deletion and restarts.
-13. If I never report `gone`, every page, site and list is as it was before there was `gone`, apart
-    from the field `gone_since`.
+13. If I never report `gone`, its rules make no difference to any page, site or list, apart from
+    the field `gone_since`.
 14. Once a page has answered, its earlier `gone` reports never count against it.
 
 ## Other rules
