@@ -1,17 +1,10 @@
 // These tests let a crawler follow the daily lists for a year or more, on a made-up web.
 import random
-import ./catalog { Moved, Report, Visited }
-import ./daily_list
+import ./catalog { Moved }
+import ./crawler { follow_lists, retired, Season }
 import ./limits { Budget, Limits, Pace, SiteLimit }
-import ./planner
 import ./shares { Shares }
 import ./state { Claim, State }
-
-data Season { visits: List<(Int, Text)> = [], first_retired: Map<Text, Int> = Map() }
-
-fn Season.visits_between(self, first: Int, last: Int) -> Int {
-  @visits.count(((day, _)) => first <= day <= last)
-}
 
 fn site_with(page_count: Int, daily_budget: Budget, site_limit: SiteLimit) -> State {
   var state = State { limits: Limits { daily_budget, site_limit } }
@@ -22,8 +15,6 @@ fn site_with(page_count: Int, daily_budget: Budget, site_limit: SiteLimit) -> St
 fn State.slow_down(edit self, pace: Pace) {
   @claims.insert(("a", "ann"), Claim { code: "c", is_verified: true, pace })
 }
-
-fn State.retired(self) -> List<Text> { @pages.all_by(it => it.retired).keys().map(at => at.url) }
 
 // `answers` says whether a page can be fetched on a day. No page ever changes, so the healthy ones
 // are seldom due. The crawler never reports on the pages in `skipped`, and those in `gone` answer
@@ -36,28 +27,11 @@ fn crawl(
   first_day: Int = 0,
   gone: List<Text> = [],
 ) -> Season {
-  var season = Season {}
-  for day in first_day..until {
-    proposed = planner.propose(state, day)
-    for at in daily_list.hand_out(edit state, proposed, day) {
-      if skipped.has(at.url) { continue }
-      visited = Visited { url: at.url }
-      report: Report = if not answers(day, at.url) {
-        :failed(visited)
-      } else if gone.has(at.url) {
-        :gone(visited)
-      } else {
-        :unchanged(visited)
-      }
-
-      catalog.record(edit state, report, day)
-      season.visits.push((day, at.url))
-    }
-
-    for url in state.retired() { _ = season.first_retired.get_or_insert(url, day) }
-  }
-
-  season
+  follow_lists(edit state, first_day, until, (day, url) => {
+    if skipped.has(url) { return :no_report }
+    if not answers(day, url) { return :failed }
+    if gone.has(url) { :gone } else { :unchanged }
+  })
 }
 
 test "a dead page on a quiet site expires a month after it's first missed" {
@@ -72,7 +46,7 @@ test "dead pages expire even at one visit a day, or when they're most of a site"
   (budget, limit) = each((1, 9), (9, 1), (2, 2), (9, 9))
   var state = site_with(6, budget, limit)
   _ = crawl(edit state, 365, (day, url) => day < 10 or url == "https://a/3")
-  expect state.retired() == [0, 1, 2, 4, 5].map(i => "https://a/{i}")
+  expect retired(state) == [0, 1, 2, 4, 5].map(i => "https://a/{i}")
 }
 
 test "a site that sleeps for five months loses no pages, costs little, and is found again" {
@@ -144,7 +118,7 @@ test "dead pages expire at any pace up to a month" {
   var state = site_with(page_count, 9, limit)
   state.slow_down(Pace { days_between_visits: gap })
   _ = crawl(edit state, 730, (_, url) => url == "https://a/1")
-  expect state.retired().size == page_count - 1 and not state.retired().has("https://a/1")
+  expect retired(state).size == page_count - 1 and not retired(state).has("https://a/1")
 }
 
 test "a site that's up on one day in three, at random, loses no pages" {
@@ -160,7 +134,7 @@ test "a vanished site's pages expire after half a year, and return if it does" {
   season = crawl(edit state, 600, (day, _) => day >= 400)
   expect season.first_retired.size == page_count
   expect season.first_retired.values().all(day => 180 <= day <= 240)
-  expect state.retired().is_empty()
+  expect retired(state).is_empty()
 }
 
 test "an owner's pace is kept through an outage, and a dead page still expires" {
@@ -184,7 +158,7 @@ test "whichever pages are never reported on, the rest are still looked after" (
   // Page 6 is dead, page 7 is always reported on, and the site sleeps for a month.
   skipped = [0, 1, 2, 3, 4, 5].filter(i => is_skipped[i]).map(i => "https://a/{i}")
   _ = crawl(edit state, 500, (day, url) => not (20 <= day < 50) and url != "https://a/6", skipped)
-  expect state.retired() == ["https://a/6"]
+  expect retired(state) == ["https://a/6"]
   for (at, page) in state.pages.all().to_list() {
     if not skipped.has(at.url) and not page.is_retired() {
       expect page.failed_days() == 0 and page.due > 490
@@ -242,7 +216,7 @@ test "a site that deletes 99 of its 100 pages stays awake, and they expire in tw
     expect state.site("a").condition() == :awake
   }
 
-  expect Set.of(state.retired()) == Set.of(pages_from(1, 99))
+  expect Set.of(retired(state)) == Set.of(pages_from(1, 99))
 }
 
 test "a site that's up on two days each week loses just the pages that are gone" {
