@@ -31,7 +31,7 @@ fn crawl(
     if skipped.has(url) { return :no_report }
     if not answers(day, url) { return :failed }
     if gone.has(url) { :gone } else { :unchanged }
-  })
+  }, day_zero: 0)
 }
 
 test "a dead page on a quiet site expires a month after it's first missed" {
