@@ -1,4 +1,6 @@
 // A page that gets no report never expires, and never keeps the others from being visited.
+import random
+import ./catalog
 import ./crawler { anns_pages, follow_lists, index_of, Outcome, page_at, retired }
 import ./limits { Limits }
 
@@ -46,4 +48,45 @@ test "on a budget of 1, an outage and a page that gets no report stop neither si
 
   expect season.longest_gap([bos_page], 0, 730) < 30
   expect season.longest_gap(pages, 0, 730) < 30
+}
+
+test "no number of pages that get no report delays the end of an outage" {
+  var rng = random.new(u64(each(0..100)))
+  (pages, unreported) = (anns_pages("p", 5), anns_pages(["a", "z"][rng.below(2)], rng.below(100)))
+  back_on = 20 + rng.below(130)
+  added_on = 1 + rng.below(back_on)
+  var state = index_of(pages, rng.below(2) == 0)
+  _ = follow_lists(edit state, 0, added_on, (day, _) => if day < 7 { :changed } else { :failed })
+  for url in unreported {
+    _ = catalog.add(edit state, url, crawler.march_first + added_on)
+  }
+
+  season = follow_lists(edit state, added_on, back_on + 15, (day, url) => {
+    if not pages.has(url) { :no_report } else if 7 <= day < back_on { :failed } else { :changed }
+  })
+
+  expect season.visits_between(back_on, back_on + 14) > 0
+}
+
+// The site may have dead pages, and the crawler may have fetched the unreported ones at first.
+test "pages that get no report take no more than their turns, before and after any outage" {
+  set_time_limit(120s)
+  var rng = random.new(u64(each(0..200)))
+  (good, dead) = (anns_pages("p", 1 + rng.below(5)), anns_pages("d", rng.below(4)))
+  unreported = anns_pages(["a", "z"][rng.below(2)], 1 + rng.below(10))
+  forbidden_from = [0, rng.below(100)][rng.below(2)]
+  down_from = [0, rng.below(60)][rng.below(2)]
+  back_on = down_from + 1 + rng.below(120)
+  (daily_budget, site_limit) = [(1, 10), (200, 1), (2, 2), (200, 10)][rng.below(4)]
+  urls = good + dead + unreported + [bos_page]
+  var state = index_of(urls, rng.below(2) == 0, Limits { daily_budget, site_limit })
+  season = follow_lists(edit state, 0, 401, (day, url) => {
+    if url == bos_page { return :changed }
+    if unreported.has(url) and day >= forbidden_from { return :no_report }
+    if dead.has(url) or down_from <= day < back_on { :failed } else { :changed }
+  })
+
+  expect season.first_retired.keys().all(url => dead.has(url))
+  expect season.longest_gap([bos_page], 0, 400) < 30
+  for url in good { expect season.longest_gap([url], 300, 400) < 45 }
 }
