@@ -26,6 +26,7 @@ None.
 13. If I never report `gone`, its rules make no difference to any page, site or list, apart from
     the field `gone_since`.
 14. Once a page has answered, its earlier `gone` reports never count against it.
+15. A page that gets no report never keeps the others from being visited.
 
 ## Other rules
 - A site is a host name, even on a shared host.
@@ -63,6 +64,10 @@ None.
   owner's pace, and a probe is put off by a day now and then.
 - A sleeping site gets only probes, so its due pages and rechecks wait, even if they've just been
   added. The probes alternate between pages that have answered before and pages that never have.
+- A probe that gets no report is replaced the next day, behind whatever has waited longer, by a page
+  whose last listing didn't go unreported. If there's none, the site's due pages and rechecks take
+  turns, one a day.
+- A witness whose last listing got no report never goes ahead of its failing page.
 - A witness shares the failing page's turn, so a site may get two pages before another gets one.
   It's `retry` even if it's due itself, unless it was already ahead of the failing page.
 - A witness that steps 1 and 2 had no room for waits for step 3, even if `retry` has room left. It

@@ -252,6 +252,28 @@ test "a probe that's never reported on doesn't keep its site asleep" {
   expect List.filled_by(9, i => i + 1).any(day => state.list(day) == "a1")
 }
 
+test "a probe that gets no report is replaced the next day, behind what has waited longer" {
+  var state = with_pages("a1 a2 a3 a4", 1, 9)
+  state.fail_on("a1 a2 a3", 0)
+  expect state.list(3) == "a4"
+  state.add("b1", 3)
+  expect state.list(4) == "b1" and state.list(5) == "a1"
+}
+
+test "a sleeping site whose only live page gets no report still has its rechecks" {
+  var state = with_pages("a1 a2 a3 a4 a5", 9, 9)
+  state.move("a1", "a5", 0)
+  state.fail_on("a2 a3 a4", 1)
+  for name in "a2 a3 a4".words() { state.pages.remove(Address { site: "a", url: url_of(name) }) }
+  expect state.list(59) == "a5" and state.list(60) == "a1"
+}
+
+test "a witness that gets no report doesn't keep its failing page's place" {
+  var state = with_pages("a1 a2", 9, 1)
+  state.fail_on("a1", 0)
+  expect state.list(1) == "a2" and state.list(2) == "a1"
+}
+
 test "a page has the first kind that fits" {
   var state = with_pages("a1 b1 c1 d1 e1 f1", 9, 9)
   state.change("a1 b1 c1 f1", 0)

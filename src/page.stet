@@ -78,9 +78,12 @@ pub fn Page.last_days(self) -> LastDays {
 pub fn Page.record_listing(edit self, today: Day) {
   claim @last_listed == today and @is_same_but_for_listing(old self)
 
-  if @last_listed is some(last) and @is_first_visit_on(last) { @misses += 1 }
+  if @is_unreported() { @misses += 1 }
   @last_listed = today
 }
+
+// Whether its latest listing has had no report.
+pub fn Page.is_unreported(self) -> Bool { @last_listed is some(last) and @is_first_visit_on(last) }
 
 pub spec fn Page.is_same_but_for_listing(self, other: Page) -> Bool {
   self == Page { ..other, last_listed: @last_listed, misses: @misses }

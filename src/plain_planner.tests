@@ -1,6 +1,5 @@
-// The planner as it was before there were shares, which shares.tests compares the real one with.
-// Only two things are new: `percent`, which cuts the budget and each site's limit, and that a page
-// whose latest failure was `gone` brings no witness. Don't merge the two planners.
+// A planner that knows nothing of shares, which shares.tests compares the real one with. `percent`
+// cuts the budget and each site's limit. Don't merge the two planners.
 import ./address { Address }
 import ./calendar { Day }
 import ./page { Page }
@@ -36,6 +35,19 @@ fn propose_for_site(
   if site.next_probe() is some(due)
       and state.pages.all_by(it => it.health).under(name).count() > 0 {
     if due > today or listed > 0 { return [] }
+    pages = state.pages.all_by(it => it.health).under(name).to_list()
+    unreported_on = pages.filter_map(((_, page)) => unreported_listing(page))
+    if unreported_on.filter(day => due <= day < today).max() is some(lost_on) {
+      has_answered = ((site.silence?.streak.days else 0) + lost_on - due) % 2 == 1
+      usable = pages.filter(((_, page)) => {
+        unreported_listing(page) is none and (page.rested_on(state.pace(name)) else today) <= today
+      })
+
+      (at, _) = usable.min_by(((_, page)) => (page.last_answer is none) == has_answered)
+        else return due_pages(state, name, today, first_turn: 0, count: 1)
+      return [Proposal { at, turn: 0, due: lost_on + 1 }]
+    }
+
     (at, _) = probe(state, name, site, today) else return []
     return [Proposal { at, turn: 0, due }]
   }
@@ -44,6 +56,11 @@ fn propose_for_site(
   if site.last_answer != today { add_witness(edit proposals, state, site, today) }
   proposals.truncate(room)
   proposals
+}
+
+fn unreported_listing(page: Page) -> Day? {
+  listed = try page.last_listed
+  if page.last_visit is some(day) and day >= listed { none } else { listed }
 }
 
 fn probe(state: State, name: Str, site: Site, today: Day) -> (Address, Page)? {
@@ -79,7 +96,8 @@ fn add_witness(edit proposals: List<Proposal>, state: State, site: Site, today: 
   if page.failed_days() > 0 or is_covered { return }
 
   proposals.retain(proposal => proposal.at != at)
-  proposals.insert(if site.silence is none { position + 1 } else { position }, Proposal {
+  goes_second = site.silence is none or unreported_listing(page) is not none
+  proposals.insert(if goes_second { position + 1 } else { position }, Proposal {
     at,
     turn: failing.turn,
     due: failing.due,

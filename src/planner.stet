@@ -122,8 +122,7 @@ fn propose_for_site(plan: Plan, state: State, name: Str, site: Site, step: Step)
   if site.next_probe() is some(due)
       and state.pages.all_by(it => it.health).under(name).count() > 0 {
     if due > today or listed > 0 or not step.takes(:retry) { return [] }
-    (at, _) = probe(state, name, site, today) else return []
-    return [Proposal { at, kind: :retry, turn: 0, due, is_probe: true }]
+    return probe(plan, state, name, site, step, due)
   }
 
   var proposals = due_pages(plan, state, name, site, step, first_turn: listed, count: room)
@@ -132,11 +131,37 @@ fn propose_for_site(plan: Plan, state: State, name: Str, site: Site, step: Step)
   proposals
 }
 
-// The site may have changed its addresses, or been given dead links. So the probes alternate
-// between the pages that have answered before and those that never have.
-fn probe(state: State, name: Str, site: Site, today: Day) -> (Address, Page)? {
-  has_answered = (site.silence?.streak.days else 0) % 2 == 1
-  healthiest(state, name, has_answered, today) else healthiest(state, name, not has_answered, today)
+// Returns the one visit, if any, for a site whose probe has been due since `due`.
+fn probe(plan: Plan, state: State, name: Str, site: Site, step: Step, due: Int) -> List<Proposal> {
+  // A probe that got no report is replaced the next day, behind whatever has waited longer.
+  lost_on = last_listing_between(state, name, due, plan.today)
+  is_replacement = lost_on is not none
+  waits_from = if lost_on is some(day) { day + 1 } else { due }
+
+  // The site may have changed its addresses, or been given dead links. So the probes alternate
+  // between the pages that have answered before and those that never have. So do the replacements,
+  // after the first.
+  round = (site.silence?.streak.days else 0) + (lost_on else due) - due
+  for has_answered in [round % 2 == 1, round % 2 == 0] {
+    if healthiest(state, name, has_answered, plan.today, is_replacement) is some((at, _)) {
+      return [Proposal { at, kind: :retry, turn: 0, due: waits_from, is_probe: true }]
+    }
+  }
+
+  // The crawler is reporting on none of its pages, so they take turns with its rechecks.
+  if is_replacement { due_pages(plan, state, name, site, step, first_turn: 0, count: 1) } else { [] }
+}
+
+// The latest day from `first` until before `today` on which one of the site's pages was listed,
+// leaving out the retired ones.
+fn last_listing_between(state: State, name: Str, first: Int, today: Day) -> Int? {
+  if first >= today { return none }
+  var latest: Int? = none
+  for row in state.pages.all_by(it => it.health).under(name) {
+    if row.value().last_listed is some(day) and (latest else first) <= day < today { latest = day }
+  }
+
+  latest
 }
 
 fn due_pages(
@@ -181,9 +206,11 @@ fn add_witness(edit proposals: List<Proposal>, plan: Plan, state: State, site: S
   if proposals[..position].any(earlier => earlier.at == witness.at) { return }
 
   // There may be room for only one of the two. They then alternate, since the failure leaves the
-  // site silent, and the witness ends the silence.
+  // site silent, and the witness ends the silence. One that gets no report wouldn't end it.
+  is_unreported = state.pages.get(witness.at) is some(page) and page.is_unreported()
+  goes_first = site.silence is not none and not is_unreported
   proposals.retain(proposal => proposal.at != witness.at)
-  proposals.insert(if site.silence is none { position + 1 } else { position }, witness)
+  proposals.insert(if goes_first { position } else { position + 1 }, witness)
 }
 
 // The end of the open part, or of a share, can come between a failing page and its witness.
@@ -207,10 +234,11 @@ fn add_missing_witnesses(edit plan: Plan, state: State) {
 
 // Returns the page that's likeliest to answer, of those that are on today's list or may join it.
 // `has_answered` chooses between the pages that ever have, and the rest.
-fn healthiest(state: State, name: Str, has_answered: Bool, today: Day) -> (Address, Page)? {
+fn healthiest(state: State, name: Str, has_answered: Bool, today: Day, skips_unreported: Bool = false) -> (Address, Page)? {
   pace = state.pace(name)
   for row in state.pages.all_by(it => it.health).under((name, Int(has_answered))) {
     (at, page) = (row.key(), row.value())
+    if skips_unreported and page.is_unreported() { continue }
     is_pending = state.is_listed(at, today) and page.may_visit(today, pace)
     if is_pending or (page.rested_on(pace) else today) <= today { return (at, page) }
   }
