@@ -1,4 +1,5 @@
 // A site that's only up on some days loses no good page, even if it also has dead ones.
+import random
 import ./crawler { anns_pages, follow_lists, index_of, march_first }
 import ./limits { Limits }
 
@@ -29,4 +30,25 @@ test "a site of five pages loses none by being up only at weekends, or down for 
   })
 
   expect season.first_retired.is_empty()
+}
+
+// A site of 21 pages at a limit of 1 is the hard case, since each page's turn falls on one weekday.
+test "no page is lost that answers on the same day each week, whatever else its site has" {
+  set_time_limit(120s)
+  var rng = random.new(u64(each(0..200)))
+  good = anns_pages(["a", "z"][rng.below(2)], [1, 1, 2, 5][rng.below(4)])
+  dead = anns_pages("d", [rng.below(30), 21 - good.size][rng.below(2)])
+  gone = anns_pages("g", [0, 0, 1, 3][rng.below(4)])
+  unreported = anns_pages("u", [0, 0, 0, 1][rng.below(4)])
+  (first_up, days_up, dead_from) = (rng.below(7), 1 + rng.below(2), [0, 60][rng.below(2)])
+  (daily_budget, site_limit) = [(1, 10), (200, 1), (2, 2), (200, 10)][rng.below(4)]
+  urls = good + dead + gone + unreported
+  var state = index_of(urls, rng.below(2) == 0, Limits { daily_budget, site_limit })
+  season = follow_lists(edit state, 0, 1_000, (day, url) => {
+    if unreported.has(url) { return :no_report }
+    if (day + first_up) % 7 >= days_up or (dead.has(url) and day >= dead_from) { return :failed }
+    if gone.has(url) { :gone } else { :unchanged }
+  })
+
+  expect not good.any(url => season.first_retired.has(url))
 }
