@@ -10,7 +10,7 @@ None.
    on, or sooner than its owners asked.
 3. A page expires only after it has failed on five separate days with no answer in between, and
    has been doubtful first. It never expires because nobody checked it.
-4. A site that's only asleep loses no pages.
+4. A site that's only asleep loses no pages, even if it also has dead ones.
 5. A page that changed gets an interval no longer than it had before.
 6. Only I, and a site's verified owners, can change how often it's visited. An owner can only slow
    it down.
@@ -80,8 +80,13 @@ None.
   even if its pages have all been deleted, and one that has vanished isn't asleep.
 - `visits_per_day` is summed exactly, and half a hundredth is rounded up.
 - Where a page and its witness can't be visited on one day, an answer from the site between two
-  failures is a *hint*. Four make the page doubtful, and twelve expire it. Hints start again whenever
-  a failing page of that site recovers.
+  failures is a *hint*. So is a strike, and any failure on a vanished site. Four make the page
+  doubtful. Hints start again whenever a failing page of that site recovers.
+- Hints expire a page only once they've fallen on every day of the week, or there are 30. It takes at
+  least twelve unless the site has vanished. Hints that an earlier release saved have no weekday.
+- A vanished site's failing pages are retried at least every 8 days.
+- A doubtful page whose latest failure wasn't a strike, and which still lacks a weekday, is queued as
+  if it were due a week later on the weekdays that it has.
 - A stretch in which nobody checked adds at most 30 days to how long a page or a site has been
   failing.
 - A site whose every page is a 404, and so `failed`, is treated as asleep too.

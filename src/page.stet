@@ -1,6 +1,6 @@
 // What's known about one page, and when to visit it next.
 import server/store
-import ./calendar { Day }
+import ./calendar { Day, Weekday, weekday_of }
 import ./last_days { LastDays }
 import ./limits { DaysBetweenVisits, Pace }
 import ./site { Site }
@@ -13,6 +13,9 @@ const first_recheck_wait = 60
 // The waits after each failure in a row. The last one repeats, and isn't a whole number of weeks,
 // so a site that's only up at weekends is sooner or later tried on one.
 const retry_waits = [1, 2, 4, 8, 16]
+
+// A page of a vanished site has the whole week to get through, so it waits no longer than this.
+const max_wait_once_vanished = 8
 
 // The number of days between visits while a page keeps answering.
 pub type Interval = Int where 1 <= it <= max_interval
@@ -177,6 +180,16 @@ pub fn Page.needs_witness(self) -> Bool {
   @trouble is some(trouble) and not trouble.is_latest_gone and not @is_retired()
 }
 
+// How many days of waiting it gives up in today's queue. A queue that comes round every three
+// weeks would otherwise try a doubtful page on just one weekday.
+pub fn Page.days_given_up(self, today: Day) -> Int {
+  if @standing is :doubtful and @trouble is some(trouble) and trouble.wants_another_weekday(today) {
+    7
+  } else {
+    0
+  }
+}
+
 // The more of these it has, the less likely another visit is to bring an answer.
 pub fn Page.fruitless_visits(self) -> Int { @failed_days() + @misses }
 
@@ -230,7 +243,9 @@ pub fn Page.record_failure(edit self, today: Day, site: Site, is_gone: Bool = fa
     trouble.add(today, site)
     if is_gone { trouble.mark_gone() }
     @trouble = trouble
-    @due = today + retry_waits[min(@failed_days(), retry_waits.size) - 1]
+    wait = retry_waits[min(@failed_days(), retry_waits.size) - 1]
+    @due = today
+      + if site.condition() is :vanished { min(wait, max_wait_once_vanished) } else { wait }
     @judge(today, site)
   } else {
     @put_off_recheck(today)
@@ -256,6 +271,10 @@ pub spec fn worsens_in_order(before: Page, after: Page, today: Day) -> Bool {
 spec fn Page.strikes(self) -> Int { @trouble?.strikes else 0 }
 spec fn Page.hints(self) -> Int { @trouble?.hints else 0 }
 
+spec fn Page.has_hint_on(self, weekday: Weekday) -> Bool {
+  @trouble is some(trouble) and trouble.has_hint_on[weekday]
+}
+
 spec fn Page.is_gone_after_two_weeks(self, today: Day) -> Bool {
   @trouble?.is_latest_gone == true and @gone_since() is some(first) and today - first >= 14
 }
@@ -265,23 +284,34 @@ spec fn Page.is_gone_after_two_weeks(self, today: Day) -> Bool {
 // Hints start again once another failing page of the site has recovered.
 pub spec fn worsens_on_evidence(before: Page, after: Page, today: Day, site: Site) -> Bool {
   is_strike = site.last_answer == today and after.trouble?.streak.last == today
-  is_hint = is_strike or not before.has_failed_since(site.last_answer)
+  has_vanished = site.condition() is :vanished
+  is_hint = is_strike or has_vanished or not before.has_failed_since(site.last_answer)
   starts_hints_again = after.failed_days() > before.failed_days()
     and before.trouble is some(trouble)
     and site.last_recovery is some(day)
     and day >= trouble.streak.last
+  has_failed_all_week = after.hints() >= 30 or every weekday in 0..7 { after.has_hint_on(weekday) }
   has_grounds = match after.standing {
-    :doubtful => after.strikes() >= 2 or after.hints() >= 4
-    :expired => after.strikes() >= 5 or after.hints() >= 12 or after.is_gone_after_two_weeks(today)
+    :doubtful =>
+      after.strikes() >= 2 or after.hints() >= 4 or (has_vanished and after.failed_days() >= 2)
+    :expired => after.strikes() >= 5
+      or after.is_gone_after_two_weeks(today)
+      or (has_failed_all_week and (after.hints() >= 12 or has_vanished))
     :live | :moved => false
+  }
+
+  // So while a page answers on some day of each week, that day never counts against it.
+  is_true_to_the_week = every weekday in 0..7 {
+    if after.has_hint_on(weekday) and not before.has_hint_on(weekday) {
+      is_hint and after.trouble?.streak.last == today and (today - weekday) % 7 == 0
+    }
   }
 
   after.strikes() <= before.strikes() + Int(is_strike)
     and after.hints() <= before.hints() + Int(is_hint)
-    and (not starts_hints_again or after.hints() <= Int(is_strike))
-    and (after.standing == before.standing
-      or has_grounds
-      or (site.condition() is :vanished and after.failed_days() >= 2))
+    and (not starts_hints_again or after.hints() <= Int(is_strike or has_vanished))
+    and is_true_to_the_week
+    and (after.standing == before.standing or has_grounds)
 }
 
 // Only a `gone` starts the two weeks or ends them. The first one that rule 3 allows does end them.

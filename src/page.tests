@@ -70,7 +70,7 @@ fn decline(meanwhile: fn(edit Site, Day)) -> (Int, Int) {
 
 expect decline((site, today) => site.record_answer(today)) == (2, 32)
 expect decline((site, today) => site.record_answer(today - 1)) == (32, 160)
-expect decline((_, _) => {}) == (192, 208)
+expect decline((_, _) => {}) == (192, 240)
 
 test "a retired page is tried less and less often, and comes back if it answers" {
   var page = Page(0), site = Site(), visits = List<Int>()

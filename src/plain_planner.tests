@@ -2,6 +2,7 @@
 // cuts the budget and each site's limit. Don't merge the two planners.
 import ./address { Address }
 import ./calendar { Day }
+import ./limits { Pace }
 import ./page { Page }
 import ./site { Site }
 import ./state { State }
@@ -68,17 +69,32 @@ fn probe(state: State, name: Str, site: Site, today: Day) -> (Address, Page)? {
   healthiest(state, name, has_answered, today) else healthiest(state, name, not has_answered, today)
 }
 
+// A doubtful page that lacks a hint on some weekday goes back a week on the others.
+fn setback(page: Page, today: Day) -> Int {
+  trouble = page.trouble else return 0
+  if page.standing is not :doubtful or trouble.is_latest_a_strike() or trouble.hints >= 30 {
+    return 0
+  }
+
+  if trouble.has_hint_on[today % 7] and trouble.has_hint_on.has(false) { 7 } else { 0 }
+}
+
 fn due_pages(state: State, name: Str, today: Day, first_turn: Int, count: Int) -> List<Proposal> {
   pace = state.pace(name)
   var proposals = List<Proposal>()
-  for row in state.pages.all_by(it => it.due).under(name).through((name, today)) {
+  pages = state.pages.all_by(it => it.due).under(name).to_list()
+  for (at, page) in pages.sorted_by(row => row.1.due_at(Pace {}) + setback(row.1, today)) {
     if proposals.size >= count { break }
-    (at, page) = (row.key(), row.value())
     due = page.due_at(pace)
     if due <= today and not state.is_listed(at, today) {
       was_gone = page.trouble?.is_latest_gone == true
       is_failing = page.failed_days() > 0 and not page.is_retired() and not was_gone
-      proposals.push(Proposal { at, turn: first_turn + proposals.size, due, is_failing })
+      proposals.push(Proposal {
+        at,
+        turn: first_turn + proposals.size,
+        due: due + setback(page, today),
+        is_failing,
+      })
     }
   }
 

@@ -3,6 +3,7 @@
 import ./address { Address }
 import ./calendar { Day }
 import ./kind { Kind, kind_of }
+import ./limits { Pace }
 import ./page { Page }
 import ./site { Site }
 import ./state { State }
@@ -149,7 +150,11 @@ fn probe(plan: Plan, state: State, name: Str, site: Site, step: Step, due: Int) 
   }
 
   // The crawler is reporting on none of its pages, so they take turns with its rechecks.
-  if is_replacement { due_pages(plan, state, name, site, step, first_turn: 0, count: 1) } else { [] }
+  if is_replacement {
+    due_pages(plan, state, name, site, step, first_turn: 0, count: 1)
+  } else {
+    []
+  }
 }
 
 // The latest day from `first` until before `today` on which one of the site's pages was listed,
@@ -174,15 +179,27 @@ fn due_pages(
   count: Int,
 ) -> List<Proposal> {
   pace = state.pace(name)
-  var proposals = List<Proposal>()
+  var queue = List<(Int, Proposal)>(), in_place = 0
   for row in state.pages.all_by(it => it.due).under(name).through((name, plan.today)) {
-    if proposals.size >= count { break }
+    if in_place >= count { break }
     (at, page) = (row.key(), row.value())
     (due, kind) = (page.due_at(pace), kind_of(page, site))
+    given_up = page.days_given_up(plan.today)
+    if given_up > 0 and queue.size >= count { continue }
     if due <= plan.today and step.takes(kind) and not plan.has(state, at) {
       needs_witness = page.needs_witness()
-      proposals.push(Proposal { at, kind, turn: first_turn + proposals.size, due, needs_witness })
+      proposal = Proposal { at, kind, turn: first_turn, due: due + given_up, needs_witness }
+      queue.push((page.due_at(Pace {}) + given_up, proposal))
+      if given_up == 0 { in_place += 1 }
     }
+  }
+
+  // This is the order of the index, apart from the days that were given up.
+  queue.sort_by(((day, _)) => day)
+  queue.truncate(count)
+  var proposals = List<Proposal>()
+  for (_, proposal) in take queue {
+    proposals.push(Proposal { ..proposal, turn: first_turn + proposals.size })
   }
 
   proposals
@@ -234,7 +251,13 @@ fn add_missing_witnesses(edit plan: Plan, state: State) {
 
 // Returns the page that's likeliest to answer, of those that are on today's list or may join it.
 // `has_answered` chooses between the pages that ever have, and the rest.
-fn healthiest(state: State, name: Str, has_answered: Bool, today: Day, skips_unreported: Bool = false) -> (Address, Page)? {
+fn healthiest(
+  state: State,
+  name: Str,
+  has_answered: Bool,
+  today: Day,
+  skips_unreported: Bool = false,
+) -> (Address, Page)? {
   pace = state.pace(name)
   for row in state.pages.all_by(it => it.health).under((name, Int(has_answered))) {
     (at, page) = (row.key(), row.value())

@@ -137,6 +137,24 @@ test "a vanished site's pages expire after half a year, and return if it does" {
   expect retired(state).is_empty()
 }
 
+test "a vanished site's pages expire even if its queue comes round in a whole number of weeks" {
+  page_count = each(14, 21, 28)
+  var state = site_with(page_count, 9, 1)
+
+  // On just one weekday, each page would need 30 turns.
+  expect crawl(edit state, 180 + 15 * page_count, (_, _) => false).first_retired.size == page_count
+}
+
+test "a vanished site's pages expire in the end if the crawler never works at weekends" {
+  var state = site_with(5, 9, 9)
+  for monday in 0..500 by 7 {
+    _ = crawl(edit state, monday + 5, (_, _) => false, first_day: monday)
+  }
+
+  expect retired(state).size == 5
+  expect state.pages.all().values().all(page => page.trouble?.hints == 30)
+}
+
 test "an owner's pace is kept through an outage, and a dead page still expires" {
   var state = site_with(3, 9, 9)
   pace = Pace { days_between_visits: 20, pages_per_day: each(1, 2) }
