@@ -1,0 +1,24 @@
+// A dead page is retired in the end, whatever the rest of its site does.
+import ./crawler { anns_pages, follow_lists, index_of, Outcome }
+
+const bos_page = "https://bo.example/"
+
+test "beside a page that works, one that fails expires on day 31, and one that's gone on day 15" {
+  (home, post) = ("https://ann.example/home", "https://ann.example/post")
+  (of_post, expiry) = each((Outcome.failed, 31), (Outcome.gone, 15))
+  var state = index_of([home, post], each(false, true))
+  season =
+    follow_lists(edit state, 0, 40, (_, url) => if url == post { of_post } else { :unchanged })
+  expect season.first_retired.size == 1 and season.first_retired.get(post) == expiry
+}
+
+test "a dead site's pages expire within a year, though one of them is gone or has moved" {
+  (dead, odd_one) = (anns_pages("d", each(50, 10)), "https://ann.example/g0")
+  of_odd_one = each(Outcome.failed, :gone, :moved(bos_page))
+  var state = index_of(dead + [odd_one], each(false, true))
+  _ = follow_lists(edit state, 0, 366, (_, url) => {
+    if url == odd_one { of_odd_one } else if url == bos_page { :unchanged } else { :failed }
+  })
+
+  expect dead.count(url => crawler.page_at(state, url).standing is :expired) == dead.size
+}
