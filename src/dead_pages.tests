@@ -1,4 +1,5 @@
 // A dead page is retired in the end, whatever the rest of its site does.
+import random
 import ./crawler { anns_pages, follow_lists, index_of, Outcome }
 
 const bos_page = "https://bo.example/"
@@ -21,4 +22,27 @@ test "a dead site's pages expire within a year, though one of them is gone or ha
   })
 
   expect dead.count(url => crawler.page_at(state, url).standing is :expired) == dead.size
+}
+
+test "a site that serves no page is retired within a year, whatever mix of errors it gives" {
+  set_time_limit(120s)
+  var rng = random.new(u64(each(0..150)))
+  urls = anns_pages("", 2 + rng.below(60))
+  (dead_from, one_in) = ([0, rng.below(30)][rng.below(2)], 3 + rng.below(40))
+  var outcomes = Map<Text, Outcome>()
+  for url in urls {
+    outcomes[url] = match rng.below(one_in) {
+      0 => :gone
+      1 => :moved([bos_page, "https://ann.example/new", "gemini://ann.example/"][rng.below(3)])
+      else => :failed
+    }
+  }
+
+  var state = index_of(urls, rng.below(2) == 0)
+  season = follow_lists(edit state, 0, dead_from + 366, (day, url) => {
+    if day < dead_from or url == bos_page { return :changed }
+    outcomes.get(url) else :failed
+  })
+
+  expect urls.count(url => season.first_retired.has(url)) == urls.size
 }
