@@ -40,7 +40,9 @@ None.
 - `gone_since` is the day of a page's first `gone` since it last answered. A `gone` on a retired page
   doesn't set it, `failed` doesn't clear it, and an expired page keeps it.
 - A page whose latest failure was `gone` brings no witness.
-- A site that fails every visit for 180 days has vanished, however seldom it was visited.
+- A site that has been failing for 180 days with no page `changed` or `unchanged` has vanished. A
+  `gone` or a move wakes it, but doesn't start those days again, so it vanishes at its next failure
+  on a later day.
 - A day begins at midnight UTC, by the server's clock, which is trusted even when it's ahead. A report
   is dated when it arrives, and may be about any known page, listed or not.
 - A page's second failure in a day is ignored, and so is one after it answered that day. A second

@@ -187,7 +187,12 @@ pub fn record(edit state: State, report: Report, today: Day) {
 
   prove page.last_days().keeps((old state).last_days(at))
   has_answered = report is not :failed(_)
-  if has_answered { site.record_answer(today) }
+  match report {
+    :changed(_) | :unchanged(_) => site.record_served_page(today)
+    :moved(_) | :gone(_) => site.record_answer(today)
+    :failed(_) => {}
+  }
+
   if was_failing and page.failed_days() == 0 { site.record_recovery(today) }
   state.sites.put(at.site, site)
   state.pages.put(at, page)

@@ -52,3 +52,16 @@ test "no page is lost that answers on the same day each week, whatever else its 
 
   expect not good.any(url => season.first_retired.has(url))
 }
+
+test "a site that sleeps for five months loses no good page, though its host still redirects" {
+  (good, dead, moved) =
+    (anns_pages("p", each(1, 5)), anns_pages("d", each(0, 10)), anns_pages("m", 5))
+  (given, down_from) = (Limits { daily_budget: 200, site_limit: each(1, 10) }, each(0, 7, 55))
+  var state = index_of(good + dead + moved, each(false, true), given)
+  season = follow_lists(edit state, 0, 400, (day, url) => {
+    if moved.has(url) { return :moved(good[0]) }
+    if dead.has(url) or down_from <= day < down_from + 150 { :failed } else { :unchanged }
+  })
+
+  expect not good.any(url => season.first_retired.has(url))
+}

@@ -102,7 +102,9 @@ pub spec fn site_follows(
   if is_answer(before, at, report, today) {
     has_recovered =
       page.trouble is not none and (report is not :gone(_) or was.condition() is not :awake)
+    has_served = report is :changed(_) | :unchanged(_)
     return site.condition() is :awake
+      and site.days_absent() == if has_served { 0 } else { was.days_absent() }
       and site.last_answer == today
       and site.own_limit == was.own_limit
       and site.last_recovery == if has_recovered { some(today) } else { was.last_recovery }
@@ -110,7 +112,7 @@ pub spec fn site_follows(
 
   if not is_counted(page, today) or was.has_answered_since(today) { return site == was }
   site.silent_failures() == was.silent_failures() + 1
-    and (site.silence?.streak.span else 0) <= (was.silence?.streak.span else 0) + 30
+    and was.days_absent() <= site.days_absent() <= was.days_absent() + 30
     and site.last_answer == was.last_answer
     and site.last_recovery == was.last_recovery
     and site.own_limit == was.own_limit

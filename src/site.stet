@@ -27,6 +27,10 @@ pub type Site {
   // When a page that had been failing last answered, or woke the site with a `gone`.
   pub readonly last_recovery: Day? = none,
   pub readonly silence: Silence? = none,
+
+  // The days of all its silences since it last served a page. A host can go on giving a 410 or a
+  // redirect long after its site has left, so those end a silence, but not this.
+  pub readonly absence: Streak? = none,
 }
 
 pub Site is store.Row
@@ -35,14 +39,18 @@ pub Site is Equal
 pub fn Site.new() -> Site { Site {} }
 
 pub fn Site.condition(self) -> Condition {
-  claim (result is :vanished) == (@silence is some(silence) and silence.streak.span >= 180)
-  claim (result is :asleep)
-    == (@silence is some(silence) and silence.streak.span < 180 and silence.failures >= 3)
+  claim (result is :vanished) == (@silence is not none and @days_absent() >= 180)
+  claim (result is :asleep) == (@silent_failures() >= 3 and @days_absent() < 180)
 
   silence = @silence else return :awake
-  if silence.streak.span >= days_to_vanish { return :vanished }
+  if @days_absent() >= days_to_vanish { return :vanished }
   if silence.failures >= failures_to_sleep { :asleep } else { :awake }
 }
+
+pub fn Site.days_absent(self) -> Int { @known_absence()?.span else 0 }
+
+// Earlier releases saved only the silence.
+fn Site.known_absence(self) -> Streak? { @absence else @silence?.streak }
 
 pub spec fn Site.silent_failures(self) -> Int { @silence?.failures else 0 }
 
@@ -62,7 +70,14 @@ pub fn Site.record_answer(edit self, today: Day) {
   claim @condition() is :awake and @last_answer == today
 
   @last_answer = today
+  @absence = @known_absence()
   @silence = none
+}
+
+// The answer was `changed` or `unchanged`.
+pub fn Site.record_served_page(edit self, today: Day) {
+  @record_answer(today)
+  @absence = none
 }
 
 pub fn Site.record_recovery(edit self, today: Day) { @last_recovery = today }
@@ -73,9 +88,12 @@ pub fn Site.record_failure(edit self, today: Day) {
   claim @silent_failures() == old @silent_failures() + Int(not @has_answered_since(today))
 
   // Time in which nobody checked brings it at most 30 days nearer to having vanished.
-  claim (@silence?.streak.span else 0) <= ((old @silence)?.streak.span else 0) + 30
+  claim old @days_absent() <= @days_absent() <= old @days_absent() + 30
 
   if @last_answer is some(last) and last >= today { return }
+  var absence = @known_absence() else Streak(today)
+  absence.add(today)
+  @absence = absence
   if edit @silence is some(silence) {
     silence.streak.add(today)
     silence.failures += 1
