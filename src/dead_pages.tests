@@ -1,6 +1,8 @@
 // A dead page is retired in the end, whatever the rest of its site does.
 import random
 import ./crawler { anns_pages, follow_lists, index_of, Outcome }
+import ./limits { Pace }
+import ./state { Claim }
 
 const bos_page = "https://bo.example/"
 
@@ -45,4 +47,23 @@ test "a site that serves no page is retired within a year, whatever mix of error
   })
 
   expect urls.count(url => season.first_retired.has(url)) == urls.size
+}
+
+test "at one page a day, a dead page expires within 15 months despite a rare timeout" {
+  (good, dead) = (anns_pages("p", 5), "https://ann.example/dead")
+  period = each(90, 30, 150)
+  var state = index_of(good + [dead], each(false, true))
+  if each(false, true) {
+    pace = Pace { pages_per_day: 1 }
+    state.claims.insert(("ann.example", "ann"), Claim { code: "c", is_verified: true, pace })
+  } else {
+    state.limits.site_limit = 1
+  }
+
+  season = follow_lists(edit state, 0, 1_827, (day, url) => {
+    if url == dead or (day + 1) % period == 0 { :failed } else { :changed }
+  })
+
+  expect season.first_retired.get(dead) is some(day) and day <= 450
+  expect season.first_retired.size == 1
 }
