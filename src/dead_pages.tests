@@ -1,7 +1,7 @@
 // A dead page is retired in the end, whatever the rest of its site does.
 import random
 import ./crawler { anns_pages, follow_lists, index_of, Outcome }
-import ./limits { Pace }
+import ./limits { Limits, Pace }
 import ./state { Claim }
 
 const bos_page = "https://bo.example/"
@@ -66,4 +66,24 @@ test "at one page a day, a dead page expires within 15 months despite a rare tim
 
   expect season.first_retired.get(dead) is some(day) and day <= 450
   expect season.first_retired.size == 1
+}
+
+test "at one page a day, stray timeouts and rare outages keep no dead page for two years" {
+  set_time_limit(120s)
+  var rng = random.new(u64(each(0..200)))
+  (good, dead) = (anns_pages("p", 1 + rng.below(8)), anns_pages("d", 1 + rng.below(3)))
+  of_good = [Outcome.changed, :unchanged][rng.below(2)]
+  (timeout_percent, days_down) = [(1 + rng.below(5), 0), (0, 1 + rng.below(5))][rng.below(2)]
+  (period, offset) = (90 + rng.below(90), rng.below(90))
+  is_down = List.filled_by(730, day => {
+    rng.below(100) < timeout_percent or (day + offset) % period < days_down
+  })
+
+  (daily_budget, site_limit) = [(1, 10), (200, 1)][rng.below(2)]
+  var state = index_of(good + dead, rng.below(2) == 0, Limits { daily_budget, site_limit })
+  season = follow_lists(edit state, 0, 730, (day, url) => {
+    if dead.has(url) or is_down[day] { :failed } else { of_good }
+  })
+
+  expect season.first_retired.keys().sorted() == dead
 }
