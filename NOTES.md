@@ -35,8 +35,6 @@ None.
   `gone_since`, on its fifth failed day or later, when it has been doubtful since an earlier day.
 - `gone` is a failure for the page, and an answer for its site. A retired page only has its recheck
   put off, but its site has still answered.
-- A failing page's `gone` starts its site's hints again only if the site was asleep or had vanished.
-  Otherwise a site that's only up on some days could lose its healthy pages, against rule 4.
 - `gone_since` is the day of a page's first `gone` since it last answered. A `gone` on a retired page
   doesn't set it, `failed` doesn't clear it, and an expired page keeps it.
 - A page whose latest failure was `gone` brings no witness.
@@ -83,7 +81,9 @@ None.
 - `visits_per_day` is summed exactly, and half a hundredth is rounded up.
 - Where a page and its witness can't be visited on one day, an answer from the site between two
   failures is a *hint*. So is a strike, and any failure on a vanished site. Four make the page
-  doubtful. Hints start again whenever a failing page of that site recovers.
+  doubtful, and it keeps them until it answers.
+- An answer between two failures is no hint if the site *recovered* in that time. That's when a
+  failing page wakes it, even by a `gone`, or answers after two failed days or more.
 - Hints expire a page only once they've fallen on every day of the week, or there are 30. It takes at
   least twelve unless the site has vanished. Hints that an earlier release saved have no weekday.
 - A vanished site's failing pages are retried at least every 8 days.

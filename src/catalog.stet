@@ -152,7 +152,7 @@ pub fn record(edit state: State, report: Report, today: Day) {
   at = address.parse(report.url()) else fail Refusal.bad_url
   var page = state.pages.get(at) else fail Refusal.unknown_page
   var site = state.site(at.site)
-  was_failing = page.failed_days() > 0
+  has_recovered = is_recovery(report, page, site)
   match report {
     :changed(_) => page.record_changed(today)
     :unchanged(_) => page.record_unchanged(today)
@@ -178,8 +178,6 @@ pub fn record(edit state: State, report: Report, today: Day) {
       // Where a failure would be ignored, this is no answer either.
       if not page.is_first_visit_on(today) { return }
 
-      // This site comes and goes, so its 410s mustn't pile up as hints against its other pages.
-      if was_failing and site.condition() is not :awake { site.record_recovery(today) }
       site.record_answer(today)
       page.record_failure(today, site, is_gone: true)
     }
@@ -193,12 +191,23 @@ pub fn record(edit state: State, report: Report, today: Day) {
     :failed(_) => {}
   }
 
-  if was_failing and page.failed_days() == 0 { site.record_recovery(today) }
+  if has_recovered { site.record_recovery(today) }
   state.sites.put(at.site, site)
   state.pages.put(at, page)
   prove every other: Address { keeps_last_days(old state, state, other) }
   prove not has_answered or not is_unweighed(state, at, today)
   if has_answered { weigh_todays_failures(edit state, at.site, today) }
+}
+
+// Whether the report shows that the site comes and goes, so that its answers mustn't pile up as
+// hints against its other pages. One failed day on a site that stayed awake is just a timeout.
+fn is_recovery(report: Report, page: Page, site: Site) -> Bool {
+  was_down = page.failed_days() > 0 and site.condition() is not :awake
+  match report {
+    :changed(_) | :unchanged(_) | :moved(_) => was_down or page.failed_days() > 1
+    :gone(_) => was_down
+    :failed(_) => false
+  }
 }
 
 // The site has just answered, so its pages that failed earlier today can't blame an outage.

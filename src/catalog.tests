@@ -79,11 +79,13 @@ test "a retired page's failures say nothing about its site" {
   expect state.site("a") == before
 }
 
-test "hints start again when a failing page recovers, however it answers" {
+test "a recovery costs the other pages one hint, and the end of a timeout costs none" {
+  (flaky_from, hints, standing) = each((5, 3, Standing.live), (6, 4, Standing.doubtful))
   (recovers_on, has_moved) = (each(6, 7), each(true, false))
   var state = with_pages("home lost flaky")
   for day in [0, 2, 4, 6] {
     if day > 0 { state.answer("home", day - 1) }
+    if day - 1 == flaky_from { state.fail_on("flaky", day - 1) }
     state.fail_on("lost", day)
   }
 
@@ -91,12 +93,13 @@ test "hints start again when a failing page recovers, however it answers" {
   expect state.page("lost").trouble?.hints == 3
   state.fail_on("flaky", 6)
   if has_moved { state.move_away("flaky", recovers_on) } else { state.answer("flaky", recovers_on) }
+  state.answer("home", 7)
   state.fail_on("lost", 8)
-  expect state.page("lost").trouble?.hints == 0 and state.page("lost").standing == :live
+  expect state.page("lost").trouble?.hints == hints and state.page("lost").standing == standing
 }
 
-test "hints start again when a failing page is gone only if that wakes its site" {
-  (failing, hints, standing) = each(("post", 4, Standing.doubtful), ("post x", 0, Standing.live))
+test "a failing page's `gone` is a recovery only if it wakes its site" {
+  (failing, hints, standing) = each(("post", 4, Standing.doubtful), ("post x", 3, Standing.live))
   var state = with_pages("home lost post x")
   for day in [0, 2, 4, 6] {
     if day > 0 { state.answer("home", day - 1) }

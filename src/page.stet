@@ -281,12 +281,12 @@ spec fn Page.is_gone_after_two_weeks(self, today: Day) -> Bool {
 
 // Failures during an outage count for nothing, unless the site has vanished. A strike takes an
 // answer from the site on the same day, and a hint takes one then or since the previous failure.
-// Hints start again once another failing page of the site has recovered.
+// An earlier answer is no hint if the site has recovered since, but no hint is ever taken back.
 pub spec fn worsens_on_evidence(before: Page, after: Page, today: Day, site: Site) -> Bool {
   is_strike = site.last_answer == today and after.trouble?.streak.last == today
   has_vanished = site.condition() is :vanished
   is_hint = is_strike or has_vanished or not before.has_failed_since(site.last_answer)
-  starts_hints_again = after.failed_days() > before.failed_days()
+  follows_a_recovery = after.failed_days() > before.failed_days()
     and before.trouble is some(trouble)
     and site.last_recovery is some(day)
     and day >= trouble.streak.last
@@ -308,8 +308,8 @@ pub spec fn worsens_on_evidence(before: Page, after: Page, today: Day, site: Sit
   }
 
   after.strikes() <= before.strikes() + Int(is_strike)
-    and after.hints() <= before.hints() + Int(is_hint)
-    and (not starts_hints_again or after.hints() <= Int(is_strike or has_vanished))
+    and before.hints() <= after.hints() <= before.hints() + Int(is_hint)
+    and (not follows_a_recovery or after.hints() <= before.hints() + Int(is_strike or has_vanished))
     and is_true_to_the_week
     and (after.standing == before.standing or has_grounds)
 }

@@ -100,8 +100,8 @@ pub spec fn site_follows(
   was = before.sites.row(at.site) else return false
   site = after.sites.row(at.site) else return false
   if is_answer(before, at, report, today) {
-    has_recovered =
-      page.trouble is not none and (report is not :gone(_) or was.condition() is not :awake)
+    has_recovered = page.trouble is not none
+      and ((report is not :gone(_) and page.failed_days() >= 2) or was.condition() is not :awake)
     has_served = report is :changed(_) | :unchanged(_)
     return site.condition() is :awake
       and site.days_absent() == if has_served { 0 } else { was.days_absent() }

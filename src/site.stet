@@ -24,7 +24,7 @@ pub type Site {
   pub own_limit: SiteLimit? = none,
   pub readonly last_answer: Day? = none,
 
-  // When a page that had been failing last answered, or woke the site with a `gone`.
+  // When a failing page last woke the site, or answered after more than one failed day.
   pub readonly last_recovery: Day? = none,
   pub readonly silence: Silence? = none,
 

@@ -43,12 +43,10 @@ pub fn Trouble.add(edit self, today: Day, site: Site) {
   @streak.add(today)
   @latest = :no_sign
   @is_latest_gone = false
-  if site.last_recovery is some(day) and day >= previous {
-    // This site comes and goes, so its answers on other days say nothing about this page.
-    @hints = 0
-  } else if site.last_answer is some(day) and day > previous {
-    @count_latest_as_hint()
-  }
+
+  // While a site comes and goes, its answers on other days say nothing about this page.
+  if site.last_recovery is some(day) and day >= previous { return }
+  if site.last_answer is some(day) and day > previous { @count_latest_as_hint() }
 }
 
 fn Trouble.count_latest_as_hint(edit self) {
