@@ -82,6 +82,20 @@ test "a page can be removed" with scenarios {
   })
 }
 
+test "an address that isn't escaped shows and deletes no other page" with scenarios {
+  with_server(() => {
+    (first, second) = ("https://q.example/?a=1", "https://q.example/?a=1&b=2")
+    _ = add_pages([first, second])
+    expect keeper().delete("/page?url={second}").status() == 400
+    expect keeper().get("/page?url={second}").status() == 400
+    expect get_page(first).status() == 200 and get_page(second).status() == 200
+
+    expect keeper().delete("/page?url=https%3A%2F%2Fq.example%2F%3Fa%3D1%26b%3D2").status() == 204
+    expect get_page(second).status() == 404
+    expect keeper().get("/page?url={first}").text_at("url") == first
+  })
+}
+
 test "three failures with no answer are an outage, which any answer ends" with scenarios {
   with_server(() => {
     urls = List.filled_by(3, i => "{home}{i}")
