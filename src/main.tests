@@ -96,6 +96,23 @@ test "an address that isn't escaped shows and deletes no other page" with scenar
   })
 }
 
+test "a request about one page is refused if it has anything beside its `url`" (name: Text)
+    with scenarios {
+  with_server(() => {
+    _ = add_pages([home])
+    other = name.percent_encode()
+    for extra in [other, "{other}=", "{other}=1", "=1", "", "url={home}", "URL={home}"] {
+      for path in ["/page?url={home}&{extra}", "/page?{extra}&url={home}"] {
+        expect keeper().get(path).status() == 400 and keeper().delete(path).status() == 400
+      }
+    }
+
+    // A semicolon is part of the address.
+    expect keeper().delete("/page?url={home};b=2").status() == 404
+    expect get_page(home).status() == 200
+  })
+}
+
 test "three failures with no answer are an outage, which any answer ends" with scenarios {
   with_server(() => {
     urls = List.filled_by(3, i => "{home}{i}")
