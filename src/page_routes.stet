@@ -93,7 +93,12 @@ fn record_all(edit state: State, reports: [Report], today: Day) -> List<Refused>
 
 data Wanted is http.Query { url: Text }
 
-fn Wanted.address(self) -> Address {
+fn Wanted.address(self, request: Request) -> Address {
+  // Another parameter, even an empty one, may be the end of an address that wasn't escaped.
+  if request.target().has('&') {
+    fail error.bad_request("Send only `url`, and escape the address.", code: "unknown_parameter")
+  }
+
   address.parse(@url) else fail error.bad_request("That isn't a web address.", code: "bad_url")
 }
 
@@ -114,7 +119,7 @@ data PageView {
 PageView is Json { writes_null = true }
 
 fn show_page(_: Staff<Text>, request: Request, wanted: Wanted) -> PageView {
-  at = wanted.address()
+  at = wanted.address(request)
   database.read(request, state => {
     page = error.found(state.pages.get(at))
     PageView {
@@ -134,7 +139,7 @@ fn show_page(_: Staff<Text>, request: Request, wanted: Wanted) -> PageView {
 }
 
 fn remove_page(caller: Staff<Text>, request: Request, wanted: Wanted) -> Response {
-  at = wanted.address()
+  at = wanted.address(request)
   database.write(request, caller, (state, _) => {
     if not catalog.remove(edit state, at) { fail error.not_found() }
     http.empty(204)
