@@ -196,6 +196,7 @@ pub fn record(edit state: State, report: Report, today: Day) {
   state.pages.put(at, page)
   prove every other: Address { keeps_last_days(old state, state, other) }
   prove not has_answered or not is_unweighed(state, at, today)
+  prove site_follows(old state, state, at, report, today) by { cases report }
   if has_answered { weigh_todays_failures(edit state, at.site, today) }
 }
 

@@ -84,7 +84,7 @@ pub fn Site.record_recovery(edit self, today: Day) { @last_recovery = today }
 
 // Call this at most once a day for each page, so that one page's retries don't look like an outage.
 pub fn Site.record_failure(edit self, today: Day) {
-  claim self == Site { ..old self, silence: @silence }
+  claim self == Site { ..old self, silence: @silence, absence: @absence }
   claim @silent_failures() == old @silent_failures() + Int(not @has_answered_since(today))
 
   // Time in which nobody checked brings it at most 30 days nearer to having vanished.
