@@ -65,8 +65,8 @@ None.
 - A sleeping site gets only probes, so its due pages and rechecks wait, even if they've just been
   added. The probes alternate between pages that have answered before and pages that never have.
 - A probe that gets no report is replaced the next day, behind whatever has waited longer, by a page
-  whose last listing didn't go unreported. If there's none, the site's due pages and rechecks take
-  turns, one a day.
+  that's new or whose last listing was reported on. If there's none, the site's due pages and
+  rechecks take turns, one a day.
 - A witness whose last listing got no report never goes ahead of its failing page.
 - A witness shares the failing page's turn, so a site may get two pages before another gets one.
   It's `retry` even if it's due itself, unless it was already ahead of the failing page.
