@@ -39,8 +39,8 @@ None.
   doesn't set it, `failed` doesn't clear it, and an expired page keeps it.
 - A page whose latest failure was `gone` brings no witness.
 - A site that has been failing for 180 days with no page `changed` or `unchanged` has vanished. A
-  `gone` or a move wakes it, but doesn't start those days again, so it vanishes at its next failure
-  on a later day.
+  `gone` or a move wakes it, but doesn't start those days again, so it has vanished once more at its
+  next failure on a later day.
 - A day begins at midnight UTC, by the server's clock, which is trusted even when it's ahead. A report
   is dated when it arrives, and may be about any known page, listed or not.
 - A page's second failure in a day is ignored, and so is one after it answered that day. A second

@@ -1,6 +1,6 @@
 // What's known about one page, and when to visit it next.
 import server/store
-import ./calendar { Day, Weekday, weekday_of }
+import ./calendar { Day, Weekday }
 import ./last_days { LastDays }
 import ./limits { DaysBetweenVisits, Pace }
 import ./site { Site }
