@@ -5,6 +5,7 @@ import server/request_search
 import server/scenarios { anonymous, becomes_true, kill, start }
 import server/two_worlds
 import ./calendar
+import ./crawler { march_first }
 import ./kind { Kind }
 import ./scenes {
   add_pages, ask_for_list, claim_site, delete_page, get_backlog, get_page, keeper, kinds_in,
@@ -22,6 +23,15 @@ test "a page is added once however it's spelled, and outlasts a crash" with scen
     kill()
     start([])
     expect add_pages(["https://ann.example/"]).int_at("known") == 1
+  })
+}
+
+test "a letter that isn't ASCII is escaped, and other escapes are kept as they're sent"
+    with scenarios {
+  with_server(() => {
+    paths = ["~ann", "%7Eann", "%7eann", "café", "caf%C3%A9"]
+    reply = add_pages(paths.map(path => "{home}{path}"))
+    expect reply.body == `{"added":4,"known":1,"refused":[]}`
   })
 }
 
@@ -268,6 +278,23 @@ test "a page that moves back is visited again, and a loop of moves comes to rest
   })
 }
 
+test "a failure uses up a retired page's extra visit" with scenarios {
+  with_server(() => {
+    url = "{home}old"
+    _ = add_pages([url])
+    _ = report_move(url, "{home}new")
+    go_to_day(60)
+    _ = report("failed", [url])
+    expect due_day(url) == 120
+
+    go_to_day(100)
+    _ = add_pages([url])
+    expect due_day(url) == 100
+    _ = report("failed", [url])
+    expect record_of(url) == ("moved", 0, 0) and due_day(url) == 200
+  })
+}
+
 test "the retired pages come in parts" with scenarios {
   with_server(() => {
     _ = add_pages([home, lost])
@@ -333,6 +360,22 @@ test "a page that's gone wakes its site, and makes that day's failures strikes" 
     expect anns_site().text_at("last_answer") == "2027-03-02"
     expect record_of(a) == ("live", 2, 1) and record_of(b) == ("live", 2, 1)
     expect record_of(c) == ("live", 1, 0)
+  })
+}
+
+test "a `gone` wakes a vanished site before the page's retry is set" with scenarios {
+  with_server(() => {
+    _ = add_pages([post])
+    report_post("failed", [0, 30, 60, 90, 120, 150])
+    for (day, outcome, condition, due) in [
+      (180, "failed", "vanished", 188),
+      (188, "gone", "awake", 204),
+      (204, "failed", "vanished", 212),
+    ] {
+      report_post(outcome, [day])
+      expect anns_site().text_at("condition") == condition and due_day(post) == due
+      expect get_page(post).text_at("standing") == "doubtful"
+    }
   })
 }
 
@@ -433,10 +476,12 @@ test "a page that fails after it was gone brings a witness again" with scenarios
   })
 }
 
-// Moves the clock to this many days after the scene began.
-fn go_to_day(day: Int) {
-  first = time.Date.parse("2027-03-01") else panic("it's a date")
-  pass_days(first.day_number() + day - calendar.day_of(Clock.now()))
+// These count the days from the start of the scene.
+fn go_to_day(day: Int) { pass_days(march_first + day - calendar.day_of(Clock.now())) }
+
+fn due_day(url: Str) -> Int {
+  due = time.Date.parse(get_page(url).text_at("due")) else panic("it's a date")
+  due.day_number() - march_first
 }
 
 fn report_post(outcome: Str, days: [Int]) {
@@ -584,6 +629,49 @@ test "a day's list outlasts a crash, and the next day has a new one" with scenar
   })
 }
 
+test "an answer makes up for a listing that got no report" with scenarios {
+  with_server(() => {
+    (a, b, dead) = ("{home}a", "{home}b", "{home}dead")
+    _ = add_pages([a, b, dead])
+    _ = ask_for_list()
+    _ = report("unchanged", [b])
+
+    go_to_day(1)
+    _ = ask_for_list()
+    _ = report("unchanged", [a])
+    _ = report("failed", [dead])
+
+    go_to_day(2)
+    expect kinds_in(ask_for_list()) == "ann/dead:retry ann/a:retry"
+  })
+}
+
+test "two sleeping sites' probes are put off on different days" with scenarios {
+  with_server(() => {
+    var days_listed = Map<Text, List<Int>>()  // by site, with a day for each page
+    for day in 0..=50 {
+      go_to_day(day)
+      if day == 0 {
+        _ = add_pages(List.filled_by(3, i => "https://ann.example/p{i}"))
+      }
+
+      if day == 2 {
+        _ = add_pages(List.filled_by(3, i => "https://bo.example/p{i}"))
+      }
+
+      list = ask_for_list()
+      for i in 0..list.int_at("pages.size") {
+        days_listed.get_or_insert(list.text_at("pages.{i}.site"), []).push(day)
+      }
+
+      _ = report("failed", urls_in(list))
+    }
+
+    expect days_listed.get("ann.example") == [0, 0, 0, 1, 3, 6, 10, 15, 21, 27, 33, 39, 46]
+    expect days_listed.get("bo.example") == [2, 2, 2, 3, 5, 9, 13, 18, 24, 30, 37, 43, 49]
+  })
+}
+
 test "a place keeps its kind all day, through reports, deletion and a restart" with scenarios {
   with_server(() => {
     urls = List.filled_by(4, i => "{home}{i}")
@@ -635,6 +723,21 @@ test "whatever fails, crawlers that work at once get no more than the budget bet
     }))
 
     expect Set.of(lists.flat_map(urls => urls) + urls_in(ask_for_list())).size == 2
+  })
+}
+
+test "a member who logs out needs their password to get back to their claims" with scenarios {
+  with_server(() => {
+    _ = add_pages([home])
+    ann = sign_up("ann")
+    code = claim_site(ann, "ann.example")
+    expect ann.post("/logout", "").status() == 204
+    expect ann.get("/claims").status() == 401
+
+    expect anonymous().post("/login", "name=ann&password=wrong+password", :form).status() == 401
+    login = anonymous().post("/login", "name=ann&password=ann+password", :form)
+    claims = scenarios.as_user("ann").with_login(login).get("/claims")
+    expect claims.int_at("claims.size") == 1 and claims.text_at("claims.0.code") == code
   })
 }
 
