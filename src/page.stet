@@ -22,6 +22,9 @@ pub type Interval = Int where 1 <= it <= max_interval
 
 pub type Standing = live | doubtful | expired | moved
 
+// Whether a page has answered at any time since it was added.
+pub type Past = never_answered | answered_before
+
 pub type Page {
   pub readonly standing: Standing = :live,
   pub readonly since: Day,  // when it got that standing
@@ -174,6 +177,10 @@ pub fn Page.due_at(self, pace: Pace) -> Int { max(@due, @rested_on(pace) else @d
 pub fn Page.failed_days(self) -> Int { @trouble?.streak.days else 0 }
 
 pub fn Page.gone_since(self) -> Day? { @trouble?.gone_since }
+
+pub fn Page.past(self) -> Past {
+  if @last_answer is none { :never_answered } else { :answered_before }
+}
 
 // A page that was last reported `gone` is likely to be so again, and then its site has answered.
 pub fn Page.needs_witness(self) -> Bool {

@@ -4,7 +4,7 @@ import ./address { Address }
 import ./calendar { Day }
 import ./kind { Kind, kind_of }
 import ./limits { Pace }
-import ./page { Page }
+import ./page { Page, Past }
 import ./site { Site }
 import ./state { State }
 
@@ -16,7 +16,7 @@ data Proposal {
   at: Address,
   kind: Kind,
   turn: Int,
-  due: Int,
+  waits_from: Int,  // the day from which its wait is counted
   needs_witness: Bool = false,
   is_probe: Bool = false,
 }
@@ -101,7 +101,7 @@ fn keep_best(edit proposals: List<Proposal>, count: Int, step: Step) {
   // Late probes can keep missing a site that's only up at weekends.
   puts_probes_first = step is :share(:retry)
   proposals.sort_by(
-    proposal => (not (puts_probes_first and proposal.is_probe), proposal.turn, proposal.due)
+    proposal => (not (puts_probes_first and proposal.is_probe), proposal.turn, proposal.waits_from)
   )
   proposals.truncate(count)
 }
@@ -120,10 +120,9 @@ fn propose_for_site(plan: Plan, state: State, name: Str, site: Site, step: Step)
   if room <= 0 { return [] }
 
   // A sleeping site gets just one visit now and then, to see if it's back.
-  if site.next_probe() is some(due)
-      and state.pages.all_by(it => it.health).under(name).count() > 0 {
+  if site.next_probe() is some(due) and state.unretired_pages(name).count() > 0 {
     if due > today or listed > 0 or not step.takes(:retry) { return [] }
-    return probe(plan, state, name, site, step, due)
+    return propose_probe(plan, state, name, site, step, due)
   }
 
   var proposals = due_pages(plan, state, name, site, step, first_turn: listed, count: room)
@@ -133,28 +132,60 @@ fn propose_for_site(plan: Plan, state: State, name: Str, site: Site, step: Step)
 }
 
 // Returns the one visit, if any, for a site whose probe has been due since `due`.
-fn probe(plan: Plan, state: State, name: Str, site: Site, step: Step, due: Int) -> List<Proposal> {
-  // A probe that got no report is replaced the next day, behind whatever has waited longer.
-  lost_on = last_listing_between(state, name, due, plan.today)
-  is_replacement = lost_on is not none
-  waits_from = if lost_on is some(day) { day + 1 } else { due }
-
+fn propose_probe(
+  plan: Plan,
+  state: State,
+  name: Str,
+  site: Site,
+  step: Step,
+  due: Int,
+) -> List<Proposal> {
   // The site may have changed its addresses, or been given dead links. So the probes alternate
-  // between the pages that have answered before and those that never have. So do the replacements,
-  // after the first.
-  round = (site.silence?.streak.days else 0) + (lost_on else due) - due
-  for has_answered in [round % 2 == 1, round % 2 == 0] {
-    if healthiest(state, name, has_answered, plan.today, is_replacement) is some((at, _)) {
-      return [Proposal { at, kind: :retry, turn: 0, due: waits_from, is_probe: true }]
-    }
+  // between the pages that have answered before and those that never have.
+  usual = alternate(:never_answered, times: site.silent_days())
+  lost_on = last_listing_between(state, name, due, plan.today) else {
+    at = page_to_probe(state, name, usual, plan.today, _ => true) else return []
+    return [probe_of(at, waits_from: due)]
+  }
+
+  // A probe that got no report is replaced the next day, behind whatever has waited longer. The
+  // replacements alternate too, from one day to the next.
+  days_late = lost_on - due
+  preferred = alternate(usual, times: days_late)
+  if page_to_probe(state, name, preferred, plan.today, page => not page.is_unreported())
+      is some(at) {
+    return [probe_of(at, waits_from: lost_on + 1)]
   }
 
   // The crawler is reporting on none of its pages, so they take turns with its rechecks.
-  if is_replacement {
-    due_pages(plan, state, name, site, step, first_turn: 0, count: 1)
-  } else {
-    []
+  due_pages(plan, state, name, site, step, first_turn: 0, count: 1)
+}
+
+fn probe_of(take at: Address, waits_from: Int) -> Proposal {
+  Proposal { at, kind: :retry, turn: 0, waits_from, is_probe: true }
+}
+
+fn page_to_probe(
+  state: State,
+  name: Str,
+  preferred: Past,
+  today: Day,
+  is_suitable: fn(Page) -> Bool,
+) -> Address? {
+  for past in [preferred, opposite(preferred)] {
+    if healthiest(state, name, past, today, is_suitable) is some((at, _)) { return at }
   }
+
+  none
+}
+
+fn alternate(first: Past, times: Int) -> Past {
+  if times % 2 == 0 { first } else { opposite(first) }
+}
+
+table opposite(past: Past) -> Past {
+  :never_answered  => :answered_before
+  :answered_before => :never_answered
 }
 
 // The latest day from `first` until before `today` on which one of the site's pages was listed,
@@ -162,7 +193,7 @@ fn probe(plan: Plan, state: State, name: Str, site: Site, step: Step, due: Int) 
 fn last_listing_between(state: State, name: Str, first: Int, today: Day) -> Int? {
   if first >= today { return none }
   var latest: Int? = none
-  for row in state.pages.all_by(it => it.health).under(name) {
+  for row in state.unretired_pages(name) {
     if row.value().last_listed is some(day) and (latest else first) <= day < today { latest = day }
   }
 
@@ -188,7 +219,7 @@ fn due_pages(
     if given_up > 0 and queue.size >= count { continue }
     if due <= plan.today and step.takes(kind) and not plan.has(state, at) {
       needs_witness = page.needs_witness()
-      proposal = Proposal { at, kind, turn: first_turn, due: due + given_up, needs_witness }
+      proposal = Proposal { at, kind, turn: first_turn, waits_from: due + given_up, needs_witness }
       queue.push((page.due_at(Pace {}) + given_up, proposal))
       if given_up == 0 { in_place += 1 }
     }
@@ -209,12 +240,12 @@ fn due_pages(
 // healthy one, its witness, even if that isn't due. Returns none if the list needs no more for it.
 fn witness_for(plan: Plan, state: State, site: Site, failing: Proposal) -> Proposal? {
   if site.last_answer == plan.today { return none }
-  candidates = [true, false].filter_map(
-    has_answered => healthiest(state, failing.at.site, has_answered, plan.today)
+  candidates = [Past.answered_before, :never_answered].filter_map(
+    past => healthiest(state, failing.at.site, past, plan.today, _ => true)
   )
   (at, page) = try candidates.min_by(((_, candidate)) => candidate.fruitless_visits())
   if page.failed_days() > 0 or plan.has(state, at) { return none }
-  Proposal { at, kind: :retry, turn: failing.turn, due: failing.due }
+  Proposal { at, kind: :retry, turn: failing.turn, waits_from: failing.waits_from }
 }
 
 fn add_witness(edit proposals: List<Proposal>, plan: Plan, state: State, site: Site) {
@@ -243,25 +274,25 @@ fn add_missing_witnesses(edit plan: Plan, state: State) {
     }
   }
 
-  witnesses.sort_by(witness => (witness.turn, witness.due, witness.at.site[..]))
+  witnesses.sort_by(witness => (witness.turn, witness.waits_from, witness.at.site[..]))
   for witness in take witnesses {
     if room_for(plan, state, :rest) > 0 { plan.add(witness) }
   }
 }
 
-// Returns the page that's likeliest to answer, of those that are on today's list or may join it.
-// `has_answered` chooses between the pages that ever have, and the rest.
+// Returns the page that's likeliest to answer, of the suitable ones that have this past, and are
+// on today's list or may join it.
 fn healthiest(
   state: State,
   name: Str,
-  has_answered: Bool,
+  past: Past,
   today: Day,
-  skips_unreported: Bool = false,
+  is_suitable: fn(Page) -> Bool,
 ) -> (Address, Page)? {
   pace = state.pace(name)
-  for row in state.pages.all_by(it => it.health).under((name, Int(has_answered))) {
+  for row in state.pages_by_health(name, past) {
     (at, page) = (row.key(), row.value())
-    if skips_unreported and page.is_unreported() { continue }
+    if not is_suitable(page) { continue }
     is_pending = state.is_listed(at, today) and page.may_visit(today, pace)
     if is_pending or (page.rested_on(pace) else today) <= today { return (at, page) }
   }

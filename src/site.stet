@@ -47,6 +47,9 @@ pub fn Site.condition(self) -> Condition {
   if silence.failures >= failures_to_sleep { :asleep } else { :awake }
 }
 
+// On how many days it has failed since it last answered.
+pub fn Site.silent_days(self) -> Int { @silence?.streak.days else 0 }
+
 pub fn Site.days_absent(self) -> Int { @known_absence()?.span else 0 }
 
 // Earlier releases saved only the silence.

@@ -60,7 +60,7 @@ fn view(state: State, name: Str) -> SiteView {
     site: name,
     condition: site.condition(),
     last_answer: site.last_answer.map(day => date_of(day)),
-    silent_days: site.silence?.streak.days else 0,
+    silent_days: site.silent_days(),
     pages: state.pages.all_by(it => it.due).under(name).count(),
     pages_per_day: state.site_limit(name),
     days_between_visits: state.pace(name).days_between_visits,

@@ -6,21 +6,26 @@ import ./calendar { Day, day_of }
 import ./kind { Kind }
 import ./last_days { LastDays }
 import ./limits { DaysBetweenVisits, Limits, Pace, PagesPerDay, SiteLimit }
-import ./page { Page }
+import ./page { Page, Past }
 import ./shares { Shares }
 import ./site { Site }
 
 // The role of the index's keeper, and of her crawler and her index.
 pub const keeper_role = 1
 
+// A page's site and its `Past`. Then it's fewest fruitless visits first, and then the latest to
+// answer, or else to be added.
+pub type HealthKey = (Text, Int, Int, Int)
+
+pub type PagesByHealth = store.Iter<Address, Page, store.InMemory, store.ByIndex<HealthKey>>
+
 pub data PageIndexes {
   due: store.Index<(Text, Int)>,        // by site, and then by day
   unweighed: store.Index<(Text, Int)>,  // by site, and the day of a failure that isn't a strike
   retired: store.Index<Text>,           // by url
 
-  // The pages that aren't retired, by site and whether they've ever answered. Then it's fewest
-  // fruitless visits first, and then the latest to answer, or else to be added.
-  health: store.Index<(Text, Int, Int, Int)>,
+  // The pages that aren't retired, with the likeliest to answer first.
+  health: store.Index<HealthKey>,
 
   // Those of them that are http, by site.
   http: store.Index<Text>,
@@ -33,9 +38,8 @@ pub PageIndexes is store.Indexes<Address, Page> {
     if page.is_retired() { return @retired.add(at.url) }
 
     if at.url.starts_with("http://") { @http.add(at.site) }
-    has_answered = page.last_answer is not none
     @health.add(
-      (at.site, Int(has_answered), page.fruitless_visits(), -(page.last_answer else page.since))
+      (at.site, Int(page.past()), page.fruitless_visits(), -(page.last_answer else page.since))
     )
     if page.trouble is some(trouble) and not trouble.is_latest_a_strike() {
       @unweighed.add((at.site, trouble.streak.last))
@@ -184,10 +188,19 @@ pub fn State.site_limit(self, name: Str) -> SiteLimit {
   min(@site(name).own_limit else @limits.site_limit, @pace(name).pages_per_day)
 }
 
+pub fn State.unretired_pages(self, name: Str) -> PagesByHealth {
+  @pages.all_by(it => it.health).under(name)
+}
+
+// The site's unretired pages that have this past, with the likeliest to answer first.
+pub fn State.pages_by_health(self, name: Str, past: Past) -> PagesByHealth {
+  @pages.all_by(it => it.health).under((name, Int(past)))
+}
+
 // Whether the site has pages that aren't retired, and none of those is https.
 pub fn State.is_http_only(self, name: Str) -> Bool {
   count = @pages.count_by(it => it.http, name)
-  count > 0 and count == @pages.all_by(it => it.health).under(name).count()
+  count > 0 and count == @unretired_pages(name).count()
 }
 
 // This has an answer for any address, whether or not there's a page at it.
