@@ -15,7 +15,7 @@ pub data Pick { at: Address, kind: Kind }
 data Proposal {
   at: Address,
   kind: Kind,
-  turn: Int,
+  turn: Int = 0,
   waits_from: Int,  // the day from which its wait is counted
   needs_witness: Bool = false,
   is_probe: Bool = false,
@@ -162,7 +162,7 @@ fn propose_probe(
 }
 
 fn probe_of(take at: Address, waits_from: Int) -> Proposal {
-  Proposal { at, kind: :retry, turn: 0, waits_from, is_probe: true }
+  Proposal { at, kind: :retry, waits_from, is_probe: true }
 }
 
 fn page_to_probe(
@@ -200,6 +200,7 @@ fn last_listing_between(state: State, name: Str, first: Int, today: Day) -> Int?
   latest
 }
 
+// Returns up to `count` of the site's due pages for this step, with a turn each.
 fn due_pages(
   plan: Plan,
   state: State,
@@ -209,30 +210,48 @@ fn due_pages(
   first_turn: Int,
   count: Int,
 ) -> List<Proposal> {
-  pace = state.pace(name)
-  var queue = List<(Int, Proposal)>(), in_place = 0
-  for row in state.pages.all_by(it => it.due).under(name).through((name, plan.today)) {
-    if in_place >= count { break }
-    (at, page) = (row.key(), row.value())
+  (today, pace) = (plan.today, state.pace(name))
+  var proposals = front_of_queue(state, name, today, count, (at, page) => {
     (due, kind) = (page.due_at(pace), kind_of(page, site))
-    given_up = page.days_given_up(plan.today)
-    if given_up > 0 and queue.size >= count { continue }
-    if due <= plan.today and step.takes(kind) and not plan.has(state, at) {
-      needs_witness = page.needs_witness()
-      proposal = Proposal { at, kind, turn: first_turn, waits_from: due + given_up, needs_witness }
-      queue.push((page.due_at(Pace {}) + given_up, proposal))
-      if given_up == 0 { in_place += 1 }
+    if due > today or not step.takes(kind) or plan.has(state, at) { return none }
+    waits_from = due + page.days_given_up(today)
+    Proposal { at, kind, waits_from, needs_witness: page.needs_witness() }
+  })
+
+  for position, edit proposal in proposals { proposal.turn = first_turn + position }
+  proposals
+}
+
+// Returns the proposals for the first `count` pages in a site's queue that have one. The queue is
+// in order of due date, before any owner's pace, but a page that gives up days is set back that
+// far.
+fn front_of_queue(
+  state: State,
+  name: Str,
+  today: Day,
+  count: Int,
+  proposal_for: fn(take Address, Page) -> Proposal?,
+) -> List<Proposal> {
+  // The index has each of these groups in the right order, so only its first `count` can be needed.
+  var set_back = List<(Int, Proposal)>(), others = List<(Int, Proposal)>()
+  for row in state.pages.all_by(it => it.due).under(name).through((name, today)) {
+    page = row.value()
+    given_up = page.days_given_up(today)
+    edit group = if given_up > 0 { set_back } else { others }
+    if group.size < count and proposal_for(row.key(), page) is some(proposal) {
+      group.push((page.due_at(Pace {}) + given_up, proposal))
     }
+
+    // A later page may pass one that's set back, but it can't pass these.
+    if others.size >= count { break }
   }
 
-  // This is the order of the index, apart from the days that were given up.
+  // In a tie, the page that's set back was due first, and stays first.
+  var queue = set_back + others
   queue.sort_by(((day, _)) => day)
   queue.truncate(count)
   var proposals = List<Proposal>()
-  for (_, proposal) in take queue {
-    proposals.push(Proposal { ..proposal, turn: first_turn + proposals.size })
-  }
-
+  for (_, proposal) in take queue { proposals.push(proposal) }
   proposals
 }
 
