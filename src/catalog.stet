@@ -152,63 +152,73 @@ pub fn record(edit state: State, report: Report, today: Day) {
   at = address.parse(report.url()) else fail Refusal.bad_url
   var page = state.pages.get(at) else fail Refusal.unknown_page
   var site = state.site(at.site)
-  has_recovered = is_recovery(report, page, site)
   match report {
-    :changed(_) => page.record_changed(today)
-    :unchanged(_) => page.record_unchanged(today)
-    :moved(moved) => if address.parse(moved.to) is some(target) {
-      if target == at { fail Refusal.bad_target }
-
-      // Only a new move is followed, or two pages that point at each other would be due every day.
-      if not page.has_moved_to(target.url) {
-        _ = add_or_recheck(edit state, target, page.successor(today), today)
-      }
-
-      page.record_moved(today, target.url)
-    } else {
-      if not address.is_off_the_web(moved.to) { fail Refusal.bad_target }
-      page.record_moved(today, moved.to)
+    :changed(_) => {
+      note_any_recovery(edit site, page, today)
+      site.record_served_page(today)
+      page.record_changed(today)
     }
+    :unchanged(_) => {
+      note_any_recovery(edit site, page, today)
+      site.record_served_page(today)
+      page.record_unchanged(today)
+    }
+    :moved(moved) => {
+      target = follow_move(edit state, at, page, moved.to, today)
+      note_any_recovery(edit site, page, today)
+      site.record_answer(today)
+      page.record_moved(today, target)
+    }
+
+    // Only a page's first report of the day can be a failure. A later `gone` is no answer either.
+    :failed(_) | :gone(_) if not page.is_first_visit_on(today) => return
     :failed(_) => {
       // A retired page is expected to fail, so that says nothing about its site.
-      if page.is_first_visit_on(today) and not page.is_retired() { site.record_failure(today) }
+      if not page.is_retired() { site.record_failure(today) }
       page.record_failure(today, site)
     }
     :gone(_) => {
-      // Where a failure would be ignored, this is no answer either.
-      if not page.is_first_visit_on(today) { return }
-
+      if is_down_with_its_site(page, site) { site.record_recovery(today) }
       site.record_answer(today)
       page.record_failure(today, site, is_gone: true)
     }
   }
 
   prove page.last_days().keeps((old state).last_days(at))
-  has_answered = report is not :failed(_)
-  match report {
-    :changed(_) | :unchanged(_) => site.record_served_page(today)
-    :moved(_) | :gone(_) => site.record_answer(today)
-    :failed(_) => {}
-  }
-
-  if has_recovered { site.record_recovery(today) }
   state.sites.put(at.site, site)
   state.pages.put(at, page)
   prove every other: Address { keeps_last_days(old state, state, other) }
-  prove not has_answered or not is_unweighed(state, at, today)
+  prove report is :failed(_) or not is_unweighed(state, at, today)
   prove site_follows(old state, state, at, report, today) by { cases report }
-  if has_answered { weigh_todays_failures(edit state, at.site, today) }
+  if report is not :failed(_) { weigh_todays_failures(edit state, at.site, today) }
 }
 
-// Whether the report shows that the site comes and goes, so that its answers mustn't pile up as
-// hints against its other pages. One failed day on a site that stayed awake is just a timeout.
-fn is_recovery(report: Report, page: Page, site: Site) -> Bool {
-  was_down = page.failed_days() > 0 and site.condition() is not :awake
-  match report {
-    :changed(_) | :unchanged(_) | :moved(_) => was_down or page.failed_days() > 1
-    :gone(_) => was_down
-    :failed(_) => false
+// Adds the page's new address if that's on the web, and returns it as it's to be stored.
+fn follow_move(edit state: State, at: Address, page: Page, to: Str, today: Day) -> Text {
+  target = address.parse(to) else {
+    if not address.is_off_the_web(to) { fail Refusal.bad_target }
+    return to
   }
+
+  if target == at { fail Refusal.bad_target }
+
+  // Only a new move is followed, or two pages that point at each other would be due every day.
+  if not page.has_moved_to(target.url) {
+    _ = add_or_recheck(edit state, target, page.successor(today), today)
+  }
+
+  target.url
+}
+
+// Call this before the page's answer is recorded. A recovery shows that the site comes and goes, so
+// its answers mustn't pile up as hints against its other pages. One failed day on a site that
+// stayed awake is just a timeout.
+fn note_any_recovery(edit site: Site, page: Page, today: Day) {
+  if is_down_with_its_site(page, site) or page.failed_days() > 1 { site.record_recovery(today) }
+}
+
+fn is_down_with_its_site(page: Page, site: Site) -> Bool {
+  page.failed_days() > 0 and site.condition() is not :awake
 }
 
 // The site has just answered, so its pages that failed earlier today can't blame an outage.
