@@ -124,15 +124,7 @@ pub fn Page.record_moved(edit self, today: Day, to: Str) {
   claim @standing is :moved and @moved_to is some(target) and target == to
   claim @interval == old @interval and @failed_days() == 0 and @last_visit == today
 
-  @keep_later_report(today)
-  if not @has_moved_to(to) { @since = today }
-  @standing = :moved
-  @moved_to = to
-  @trouble = none
-  @last_visit = today
-  @misses = 0
-  @last_answer = today
-  @put_off_recheck(today)
+  @record_answer(today, moved_to: to)
 }
 
 pub fn Page.has_moved_to(self, url: Str) -> Bool { @moved_to is some(target) and target == url }
@@ -384,16 +376,18 @@ fn Page.put_off_recheck(edit self, today: Day) {
   @due = today + max(today - @since, first_recheck_wait)
 }
 
-fn Page.record_answer(edit self, today: Day) {
+// The page was served, or else it has `moved_to` another address.
+fn Page.record_answer(edit self, today: Day, take moved_to: Text? = none) {
   @keep_later_report(today)
-  if @standing is not :live { @since = today }
-  @standing = :live
-  @moved_to = none
+  standing: Standing = if moved_to is none { :live } else { :moved }
+  if @standing != standing or @moved_to != moved_to { @since = today }
+  @standing = standing
+  @moved_to = moved_to
   @trouble = none
   @last_visit = today
   @misses = 0
   @last_answer = today
-  @due = today + @interval
+  if @is_retired() { @put_off_recheck(today) } else { @due = today + @interval }
 }
 
 // An answer replaces `last_visit`, which is after today if the clock has been set back.
