@@ -168,6 +168,8 @@ pub fn Page.due_at(self, pace: Pace) -> Int { max(@due, @rested_on(pace) else @d
 
 pub fn Page.failed_days(self) -> Int { @trouble?.streak.days else 0 }
 
+pub fn Page.strikes(self) -> Int { @trouble?.strikes else 0 }
+
 pub fn Page.gone_since(self) -> Day? { @trouble?.gone_since }
 
 pub fn Page.past(self) -> Past {
@@ -267,7 +269,6 @@ pub spec fn worsens_in_order(before: Page, after: Page, today: Day) -> Bool {
   }
 }
 
-spec fn Page.strikes(self) -> Int { @trouble?.strikes else 0 }
 spec fn Page.hints(self) -> Int { @trouble?.hints else 0 }
 
 spec fn Page.has_hint_on(self, weekday: Weekday) -> Bool {

@@ -132,7 +132,7 @@ fn show_page(_: Staff<Text>, request: Request, wanted: Wanted) -> PageView {
       due: date_of(page.due_at(state.pace(at.site))),
       last_answer: page.last_answer.map(day => date_of(day)),
       failed_days: page.failed_days(),
-      strikes: page.trouble?.strikes else 0,
+      strikes: page.strikes(),
       gone_since: page.gone_since().map(day => date_of(day)),
     }
   })

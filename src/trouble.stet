@@ -4,8 +4,21 @@ import ./calendar { Day, weekday_of }
 import ./site { Site }
 import ./streak { Streak }
 
-// How long a page that's reported `gone` is given to come back.
+// Any one of these makes a page doubtful.
+const strikes_to_doubt = 2
+const hints_to_doubt = 4
+const failed_days_to_doubt_once_vanished = 2
+
+// No page expires on fewer failed days, whatever the evidence.
+const min_failed_days = 5
+
+// How long a failing page is given to come back, and how long one that's reported `gone` is.
+const days_to_stay_failing = 30
 const days_to_stay_gone = 14
+
+// After `days_to_stay_failing`, either of these expires a page whose site is awake.
+const strikes_to_expire = 5
+const hints_to_expire = 12  // if it has failed all week
 
 // This many hints will do on any weekdays, or a crawler that rests on Sundays would never retire a
 // dead site.
@@ -50,7 +63,7 @@ pub fn Trouble.add(edit self, today: Day, site: Site) {
 }
 
 fn Trouble.count_latest_as_hint(edit self) {
-  if @latest is not :no_sign { return }
+  if @is_latest_a_hint() { return }
   @latest = :hint
   @hints += 1
   @has_hint_on[weekday_of(@streak.last)] = true
@@ -71,26 +84,36 @@ pub fn Trouble.weigh_latest(edit self, site: Site) {
   @strikes += 1
 }
 
+fn Trouble.is_latest_a_hint(self) -> Bool { @latest is :hint | :strike }
+
 pub fn Trouble.is_latest_a_strike(self) -> Bool { @latest is :strike }
 
 pub fn Trouble.raises_doubt(self, site: Site) -> Bool {
   match site.condition() {
-    :awake => @latest is not :no_sign and (@strikes >= 2 or @hints >= 4)
+    :awake => @is_latest_a_hint() and (@strikes >= strikes_to_doubt or @hints >= hints_to_doubt)
     :asleep => false
-    :vanished => @streak.days >= 2
+    :vanished => @streak.days >= failed_days_to_doubt_once_vanished
   }
 }
 
 pub fn Trouble.shows_page_is_dead(self, site: Site) -> Bool {
-  if @streak.days < 5 { return false }
-  if @has_stayed_gone() and site.condition() is :awake { return true }
-  if @streak.span < 30 { return false }
+  if @streak.days < min_failed_days { return false }
   match site.condition() {
-    :awake =>
-      @latest is not :no_sign and (@strikes >= 5 or (@hints >= 12 and @has_failed_all_week()))
+    :awake => @has_stayed_gone() or (@has_stayed_failing() and @has_evidence_to_expire())
     :asleep => false
-    :vanished => @has_failed_all_week()
+    :vanished => @has_stayed_failing() and @has_failed_all_week()
   }
+}
+
+fn Trouble.has_stayed_gone(self) -> Bool {
+  @is_latest_gone and @gone_since is some(first) and @streak.last - first >= days_to_stay_gone
+}
+
+fn Trouble.has_stayed_failing(self) -> Bool { @streak.span >= days_to_stay_failing }
+
+fn Trouble.has_evidence_to_expire(self) -> Bool {
+  has_enough_hints = @hints >= hints_to_expire and @has_failed_all_week()
+  @is_latest_a_hint() and (@strikes >= strikes_to_expire or has_enough_hints)
 }
 
 // Hints can't tell a dead page from one whose site is only up on some days, so the page gets its
@@ -102,8 +125,4 @@ fn Trouble.has_failed_all_week(self) -> Bool {
 // Whether another hint would say less today than on some other day of the week.
 pub fn Trouble.wants_another_weekday(self, today: Day) -> Bool {
   @has_hint_on[weekday_of(today)] and not @has_failed_all_week() and not @is_latest_a_strike()
-}
-
-fn Trouble.has_stayed_gone(self) -> Bool {
-  @is_latest_gone and @gone_since is some(first) and @streak.last - first >= days_to_stay_gone
 }
