@@ -219,10 +219,10 @@ fn State.delete(edit self, name: Str) {
 }
 
 test "a page that comes back is new, so even that day's failure counts" {
-  has_answered = each(true, false)
+  answers_first = each(true, false)
   var state = with_pages("lost")
   state.fail_on("lost", 0)
-  if has_answered { state.answer("lost", 1) } else { state.fail_on("lost", 1) }
+  if answers_first { state.answer("lost", 1) } else { state.fail_on("lost", 1) }
   state.delete("lost")
   expect add(edit state, url_of("lost"), 1) and state.deleted.size() == 0
   expect state.page("lost").failed_days() == 0 and state.page("lost").last_answer is none

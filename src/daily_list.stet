@@ -100,7 +100,7 @@ type Visit = (Int, Text, Text)
 
 spec fn list_size(state: State, day: Day) -> Int { state.visits.count_in(:under(day)) }
 
-spec fn site_share(state: State, day: Day, site: Str) -> Int {
+spec fn listed_on_site(state: State, day: Day, site: Str) -> Int {
   state.visits.count_in(:under((day, site)))
 }
 
@@ -115,7 +115,7 @@ spec fn is_added_within_limits(before: State, after: State, visit: Visit, today:
     and after.visits.has(visit)
     and not before.visits.has(visit)
     and list_size(after, today) <= after.limits.daily_budget
-    and after.allows_pages(site, site_share(after, today, site))
+    and after.allows_pages(site, listed_on_site(after, today, site))
 }
 
 spec fn is_dropped(after: State, visit: Visit, today: Day) -> Bool {
@@ -152,7 +152,7 @@ spec fn is_settled(state: State, at: Address, today: Day) -> Bool {
   state.is_listed(at, today)
     or not has_rested(state, at, today)
     or list_size(state, today) >= state.limits.daily_budget
-    or not state.allows_pages(at.site, site_share(state, today, at.site) + 1)
+    or not state.allows_pages(at.site, listed_on_site(state, today, at.site) + 1)
 }
 
 // Yesterday's is kept in case the clock is set back past midnight. Removing one list at a time

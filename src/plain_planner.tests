@@ -39,12 +39,12 @@ fn propose_for_site(
     pages = state.pages.all_by(it => it.health).under(name).to_list()
     unreported_on = pages.filter_map(((_, page)) => unreported_listing(page))
     if unreported_on.filter(day => due <= day < today).max() is some(lost_on) {
-      has_answered = ((site.silence?.streak.days else 0) + lost_on - due) % 2 == 1
+      has_ever_answered = ((site.silence?.streak.days else 0) + lost_on - due) % 2 == 1
       usable = pages.filter(((_, page)) => {
         unreported_listing(page) is none and (page.rested_on(state.pace(name)) else today) <= today
       })
 
-      (at, _) = usable.min_by(((_, page)) => (page.last_answer is none) == has_answered)
+      (at, _) = usable.min_by(((_, page)) => (page.last_answer is none) == has_ever_answered)
         else return due_pages(state, name, today, first_turn: 0, count: 1)
       return [Proposal { at, turn: 0, due: lost_on + 1 }]
     }
@@ -65,8 +65,9 @@ fn unreported_listing(page: Page) -> Day? {
 }
 
 fn probe(state: State, name: Str, site: Site, today: Day) -> (Address, Page)? {
-  has_answered = (site.silence?.streak.days else 0) % 2 == 1
-  healthiest(state, name, has_answered, today) else healthiest(state, name, not has_answered, today)
+  has_ever_answered = (site.silence?.streak.days else 0) % 2 == 1
+  healthiest(state, name, has_ever_answered, today)
+    else healthiest(state, name, not has_ever_answered, today)
 }
 
 // A doubtful page that lacks a hint on some weekday goes back a week on the others.
@@ -105,7 +106,7 @@ fn add_witness(edit proposals: List<Proposal>, state: State, site: Site, today: 
   position = proposals.find_where(proposal => proposal.is_failing) else return
   failing = copy proposals[position]
   candidates = [true, false].filter_map(
-    has_answered => healthiest(state, failing.at.site, has_answered, today)
+    has_ever_answered => healthiest(state, failing.at.site, has_ever_answered, today)
   )
   (at, page) = candidates.min_by(((_, candidate)) => candidate.fruitless_visits()) else return
   is_covered = state.is_listed(at, today) or proposals[..position].any(earlier => earlier.at == at)
@@ -120,9 +121,9 @@ fn add_witness(edit proposals: List<Proposal>, state: State, site: Site, today: 
   })
 }
 
-fn healthiest(state: State, name: Str, has_answered: Bool, today: Day) -> (Address, Page)? {
+fn healthiest(state: State, name: Str, has_ever_answered: Bool, today: Day) -> (Address, Page)? {
   pace = state.pace(name)
-  for row in state.pages.all_by(it => it.health).under((name, Int(has_answered))) {
+  for row in state.pages.all_by(it => it.health).under((name, Int(has_ever_answered))) {
     (at, page) = (row.key(), row.value())
     is_pending = state.is_listed(at, today) and page.may_visit(today, pace)
     if is_pending or (page.rested_on(pace) else today) <= today { return (at, page) }

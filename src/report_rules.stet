@@ -46,10 +46,10 @@ pub spec fn page_follows(
   is_dated = page.last_days().keeps(LastDays { reported: today })
   is_dated and match report {
     :changed(_) =>
-      has_answered(page, today) and page.standing is :live and page.interval <= was.interval
+      is_cleared_by_answer(page, today) and page.standing is :live and page.interval <= was.interval
     :unchanged(_) =>
-      has_answered(page, today) and page.standing is :live and page.interval >= was.interval
-    :moved(moved) => has_answered(page, today)
+      is_cleared_by_answer(page, today) and page.standing is :live and page.interval >= was.interval
+    :moved(moved) => is_cleared_by_answer(page, today)
       and page.standing is :moved
       and page.interval == was.interval
       and if web_target(report) is some(target) {
@@ -74,7 +74,7 @@ pub spec fn page_follows(
   }
 }
 
-spec fn has_answered(page: Page, today: Day) -> Bool {
+spec fn is_cleared_by_answer(page: Page, today: Day) -> Bool {
   page.trouble is none and page.last_visit == today
 }
 

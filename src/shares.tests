@@ -7,7 +7,9 @@ import ./planner { Pick }
 import ./state { State }
 import ./worlds { expected_kind, on_each_day, pick_limits, pick_shares, report_on }
 
-test "with every share at 0, a list is as it was, however often it's asked for" (seed: u64) {
+test "with every share at 0, a list is the plain planner's, however often it's asked for" (
+  seed: u64,
+) {
   var first_rng = random.new(seed)
   on_each_day(edit first_rng, (before, today, rng) => {
     var state = copy before

@@ -35,7 +35,7 @@ fn make_web(site_count: Int) -> Map<Text, WebPage> {
   web
 }
 
-data Outcome {
+data Tally {
   pages: Int = 0,
   dead: Int = 0,
   dead_shown: Int = 0,
@@ -51,7 +51,7 @@ fn WebPage.report(self, url: Str, today: Int) -> Report {
   if @is_lively { :changed(Visited { url }) } else { :unchanged(Visited { url }) }
 }
 
-fn crawl(site_count: Int, daily_budget: Budget, shares: Shares) -> Outcome {
+fn crawl(site_count: Int, daily_budget: Budget, shares: Shares) -> Tally {
   var state = State { limits: Limits { daily_budget, site_limit: 10 }, shares }
   var web = make_web(site_count), was_retired = Set<Text>()
   by_day = web.entry_list().group_by(entry => entry.value.added)
@@ -70,22 +70,22 @@ fn crawl(site_count: Int, daily_budget: Budget, shares: Shares) -> Outcome {
     for at in state.pages.all_by(it => it.retired).keys() { was_retired.add(at.url) }
   }
 
-  var outcome = Outcome { pages: web.size }
+  var tally = Tally { pages: web.size }
   for url, page in web {
-    if page.visits == 0 { outcome.never_visited += 1 }
+    if page.visits == 0 { tally.never_visited += 1 }
     if page.dies is not none {
-      outcome.dead += 1
-      if not was_retired.has(url) { outcome.dead_shown += 1 }
+      tally.dead += 1
+      if not was_retired.has(url) { tally.dead_shown += 1 }
     } else if was_retired.has(url) {
-      outcome.wrongly_retired += 1
+      tally.wrongly_retired += 1
     } else if page.is_lively {
-      outcome.lively_visits += page.visits
+      tally.lively_visits += page.visits
     } else if page.visits > 0 {
-      outcome.quiet_revisits += page.visits - 1
+      tally.quiet_revisits += page.visits - 1
     }
   }
 
-  outcome
+  tally
 }
 
 test "on a short budget, each share buys what it's for, and routine visits pay for it" {

@@ -2,7 +2,7 @@
 // would notice if a rule were weakened or removed.
 const home = Address { site: "ann.example", url: "https://ann.example/" }
 const seen = Address { site: "ann.example", url: "https://ann.example/seen" }
-const gone = Address { site: "ann.example", url: "https://ann.example/gone" }
+const deleted = Address { site: "ann.example", url: "https://ann.example/deleted" }
 
 // Returns whether the rules let someone with this role make the edit.
 fn is_allowed(role: Int, make_edit: fn(edit State)) -> Bool {
@@ -10,7 +10,7 @@ fn is_allowed(role: Int, make_edit: fn(edit State)) -> Bool {
   before.sites.insert(home.site, Site())
   before.pages.insert(home, Page(0))
   before.pages.insert(seen, seen_on(-5, -3))
-  before.deleted.insert(gone, LastDays { listed: -5, reported: -3 })
+  before.deleted.insert(deleted, LastDays { listed: -5, reported: -3 })
   for day in [-1, 0] { before.list(day, 1) }
   before.dropped.insert(-2, 1)
   var after = copy before, tx = saved_state.fake_tx("ann", Moment.epoch(), role)
@@ -29,8 +29,8 @@ test "only the keeper changes limits, shares, pages and sites" {
   expect is_allowed(keeper_role, state => state.sites.insert("bo.example", Site()))
   expect not is_allowed(0, state => state.sites.insert("bo.example", Site()))
   days = LastDays { listed: 0, reported: 0 }
-  expect is_allowed(keeper_role, state => state.deleted.put(gone, days))
-  expect not is_allowed(0, state => state.deleted.put(gone, days))
+  expect is_allowed(keeper_role, state => state.deleted.put(deleted, days))
+  expect not is_allowed(0, state => state.deleted.put(deleted, days))
 }
 
 test "every page has a site" {
@@ -72,15 +72,15 @@ test "an address keeps its last listing and its last report" {
   expect is_kept
     == is_allowed(keeper_role, state => state.pages.put(seen, seen_on(listed, reported)))
   expect is_kept
-    == is_allowed(keeper_role, state => state.pages.put(gone, seen_on(listed, reported)))
+    == is_allowed(keeper_role, state => state.pages.put(deleted, seen_on(listed, reported)))
   expect is_kept == is_allowed(keeper_role, state => {
     state.pages.remove(seen)
     state.deleted.put(seen, LastDays { listed, reported })
   })
 
   expect not is_allowed(keeper_role, state => state.pages.remove(seen))
-  expect not is_allowed(keeper_role, state => state.pages.put(gone, Page(0)))
-  expect not is_allowed(keeper_role, state => state.deleted.remove(gone))
+  expect not is_allowed(keeper_role, state => state.pages.put(deleted, Page(0)))
+  expect not is_allowed(keeper_role, state => state.deleted.remove(deleted))
 }
 
 fn State.list(edit self, day: Day, count: Int) {
