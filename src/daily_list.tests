@@ -1,363 +1,312 @@
-import ./catalog { Moved, Visited }
-import ./limits { Limits, Pace }
+import ./fixtures {
+  add_claim, add_pages, answer, ask_for_list, change, delete, fail_on, list_names, move, name_of,
+  say_gone, with_pages,
+}
+import ./limits { Pace }
 import ./shares { Shares }
-import ./state { Claim }
 
-// A page is written as its site's letter and a number, as in "a1".
-fn url_of(name: Str) -> Text { "https://{name[..1]}/{name[1..]}" }
-
-fn name_of(at: Address) -> Text { "{at.site}{at.url.cut_last('/').1 else ""}" }
-
-fn State.add(edit self, names: Str, today: Day) {
-  for name in names.words() { _ = catalog.add(edit self, url_of(name), today) }
-}
-
-fn State.answer(edit self, names: Str, today: Day) {
-  for name in names.words() {
-    catalog.record(edit self, :unchanged(Visited { url: url_of(name) }), today)
-  }
-}
-
-fn State.change(edit self, names: Str, today: Day) {
-  for name in names.words() {
-    catalog.record(edit self, :changed(Visited { url: url_of(name) }), today)
-  }
-}
-
-fn State.fail_on(edit self, names: Str, today: Day) {
-  for name in names.words() {
-    catalog.record(edit self, :failed(Visited { url: url_of(name) }), today)
-  }
-}
-
-fn State.say_gone(edit self, name: Str, today: Day) {
-  catalog.record(edit self, :gone(Visited { url: url_of(name) }), today)
-}
-
-fn State.move(edit self, name: Str, to: Str, today: Day) {
-  catalog.record(edit self, :moved(Moved { url: url_of(name), to: url_of(to) }), today)
-}
-
-fn State.slow_down(edit self, site: Str, days_between_visits: limits.DaysBetweenVisits) {
-  @claims.put((site, "ann"), Claim {
-    code: "c",
-    is_verified: true,
-    pace: Pace { days_between_visits },
-  })
-}
-
-fn State.list(edit self, today: Day) -> Text {
-  proposed = planner.propose(self, today)
-  hand_out(edit self, proposed, today).map(at => name_of(at)).join(" ")
-}
-
-// This is like `list`, with each page's kind, as in "a1:new".
-fn State.list_kinds(edit self, today: Day) -> Text {
-  proposed = planner.propose(self, today)
-  listed = hand_out(edit self, proposed, today)
-  listed.map(at => "{name_of(at)}:{view(self, at, today).kind.name}").join(" ")
-}
-
-fn with_pages(names: Str, daily_budget: limits.Budget, site_limit: limits.SiteLimit) -> State {
-  var state = State { limits: Limits { daily_budget, site_limit } }
-  state.add(names, 0)
-  state
+// This is like `list`, with each page's kind, as in "a/1:new".
+fn list_kinds(edit state: State, today: Day) -> Text {
+  listed = ask_for_list(edit state, today)
+  listed.map(at => "{name_of(at.url)}:{view(state, at, today).kind.name}").join(" ")
 }
 
 test "sites take turns, up to the budget and their limits" {
   (budget, limit, list) = each(
-    (9, 9, "a1 b1 c1 a2 c2 a3"),
-    (4, 9, "a1 b1 c1 a2"),
-    (9, 1, "a1 b1 c1"),
+    (9, 9, "a/1 b/1 c/1 a/2 c/2 a/3"),
+    (4, 9, "a/1 b/1 c/1 a/2"),
+    (9, 1, "a/1 b/1 c/1"),
     (0, 9, ""),
     (9, 0, ""),
   )
-  var state = with_pages("a1 a2 a3 b1 c1 c2", budget, limit)
-  expect state.list(0) == list
+  var state = with_pages("a/1 a/2 a/3 b/1 c/1 c/2", budget, limit)
+  expect list_names(edit state, 0) == list
 }
 
 test "only due pages are listed, and the longest wait goes first" {
-  var state = with_pages("a1 b1 b2", 9, 9)
-  state.answer("b2", 0)
-  state.answer("a1", 1)
-  state.answer("b1", 2)
-  (today, list) = each((6, ""), (7, "b2"), (9, "b2 a1 b1"))
-  expect state.list(today) == list
+  var state = with_pages("a/1 b/1 b/2", 9, 9)
+  answer(edit state, "b/2", 0)
+  answer(edit state, "a/1", 1)
+  answer(edit state, "b/1", 2)
+  (today, list) = each((6, ""), (7, "b/2"), (9, "b/2 a/1 b/1"))
+  expect list_names(edit state, today) == list
 }
 
 test "asking again gives what's left of the same list" {
-  var state = with_pages("a1 a2 a3 b1 b2", 3, 9)
-  expect state.list(0) == "a1 b1 a2"
-  state.answer("a1", 0)
-  expect state.list(0) == "b1 a2"
-  state.answer("b1 a2", 0)
-  expect state.list(0) == ""
-  expect state.list(1) == "a3 b2"
+  var state = with_pages("a/1 a/2 a/3 b/1 b/2", 3, 9)
+  expect list_names(edit state, 0) == "a/1 b/1 a/2"
+  answer(edit state, "a/1", 0)
+  expect list_names(edit state, 0) == "b/1 a/2"
+  answer(edit state, "b/1 a/2", 0)
+  expect list_names(edit state, 0) == ""
+  expect list_names(edit state, 1) == "a/3 b/2"
 }
 
 test "a page that's added later joins the list if there's room" {
-  var state = with_pages("a1", 3, 9)
-  expect state.list(0) == "a1"
-  state.add("a2 a3 b1", 0)
-  expect state.list(0) == "a1 b1 a2"
+  var state = with_pages("a/1", 3, 9)
+  expect list_names(edit state, 0) == "a/1"
+  add_pages(edit state, "a/2 a/3 b/1", 0)
+  expect list_names(edit state, 0) == "a/1 b/1 a/2"
 }
 
 test "a lowered limit applies at once, and frees no room" {
-  var state = with_pages("a1 a2 a3 b1", 4, 9)
-  expect state.list(0) == "a1 b1 a2 a3"
-  state.answer("a3", 0)
-  state.add("c1", 0)
+  var state = with_pages("a/1 a/2 a/3 b/1", 4, 9)
+  expect list_names(edit state, 0) == "a/1 b/1 a/2 a/3"
+  answer(edit state, "a/3", 0)
+  add_pages(edit state, "c/1", 0)
   state.limits.site_limit = 2
-  expect state.list(0) == "a1 b1"
+  expect list_names(edit state, 0) == "a/1 b/1"
   state.limits.daily_budget = 2
-  expect state.list(0) == "a1"
+  expect list_names(edit state, 0) == "a/1"
 }
 
 test "a plan that's out of date adds nothing that's listed, visited or removed" {
-  var state = with_pages("a1 b1 c1 d1", 9, 9)
+  var state = with_pages("a/1 b/1 c/1 d/1", 9, 9)
   stale = planner.propose(state, 0)
   _ = hand_out(edit state, stale[..1], 0)
-  state.answer("b1", 0)
+  answer(edit state, "b/1", 0)
   state.pages.remove(stale[2].at)
   expect hand_out(edit state, stale, 0) == [stale[0].at, stale[3].at] and state.visits.size() == 2
 }
 
 test "a page that's proposed twice is listed once" {
-  var state = with_pages("a1", 9, 9)
+  var state = with_pages("a/1", 9, 9)
   proposed = planner.propose(state, 0)
   expect hand_out(edit state, proposed + proposed, 0) == proposed.map(pick => pick.at)
 }
 
 test "old lists are dropped" {
-  var state = with_pages("a1", 9, 9)
-  for day in 0..5 { _ = state.list(day) }
+  var state = with_pages("a/1", 9, 9)
+  for day in 0..5 { _ = list_names(edit state, day) }
   expect state.visits.size() == 2
 }
 
 test "a failing page shares its turn with the page that answered last" {
-  var state = with_pages("a1 a2 a3 b1", 9, 9)
-  state.answer("a2", 0)
-  state.answer("a3", 1)
-  state.fail_on("a1", 1)
-  state.add("c1", 2)
-  expect state.list(2) == "b1 a1 a3 c1"
+  var state = with_pages("a/1 a/2 a/3 b/1", 9, 9)
+  answer(edit state, "a/2", 0)
+  answer(edit state, "a/3", 1)
+  fail_on(edit state, "a/1", 1)
+  add_pages(edit state, "c/1", 2)
+  expect list_names(edit state, 2) == "b/1 a/1 a/3 c/1"
 }
 
 test "a sleeping site gets one probe, of a page that hasn't failed" {
-  var state = with_pages("a1 a2 a3 a4 a5", 9, 9)
-  state.fail_on("a1 a2 a3", 0)
-  expect state.list(1) == "a4"
-  state.fail_on("a4", 1)
-  expect state.list(1) == "" and state.list(2) == "" and state.list(3) == "a5"
-  state.answer("a5", 3)
-  expect state.list(3) == "a1 a2 a3 a4"
+  var state = with_pages("a/1 a/2 a/3 a/4 a/5", 9, 9)
+  fail_on(edit state, "a/1 a/2 a/3", 0)
+  expect list_names(edit state, 1) == "a/4"
+  fail_on(edit state, "a/4", 1)
+  expect list_names(edit state, 1) == ""
+    and list_names(edit state, 2) == ""
+    and list_names(edit state, 3) == "a/5"
+  answer(edit state, "a/5", 3)
+  expect list_names(edit state, 3) == "a/1 a/2 a/3 a/4"
 }
 
 test "a sleeping site isn't probed on a day that it has pages listed already" {
-  var state = with_pages("a1 a2 a3", 9, 9)
-  state.fail_on("a1 a2 a3", 0)
-  expect state.list(1) == "a1"
+  var state = with_pages("a/1 a/2 a/3", 9, 9)
+  fail_on(edit state, "a/1 a/2 a/3", 0)
+  expect list_names(edit state, 1) == "a/1"
 
   // The new page is now the likeliest to answer, but the probe is still out.
-  state.add("a4", 1)
-  expect state.list(1) == "a1"
+  add_pages(edit state, "a/4", 1)
+  expect list_names(edit state, 1) == "a/1"
 }
 
 test "a sleeping site's probe is of a page that its owner allows" {
-  var state = with_pages("a1 a2 a3 a4 a5", 9, 9)
-  state.slow_down("a", 5)
-  state.fail_on("a1", 0)
-  state.answer("a2", 3)
-  state.fail_on("a3 a4 a5", 4)
-  expect state.list(5) == "a1"
+  var state = with_pages("a/1 a/2 a/3 a/4 a/5", 9, 9)
+  add_claim(edit state, "a.example", Pace { days_between_visits: 5 })
+  fail_on(edit state, "a/1", 0)
+  answer(edit state, "a/2", 3)
+  fail_on(edit state, "a/3 a/4 a/5", 4)
+  expect list_names(edit state, 5) == "a/1"
 }
 
 test "a sleeping site with only retired pages still has them rechecked" {
-  var state = with_pages("a1 a2 a3 a4", 9, 9)
-  state.move("a1", "b1", 0)
-  state.fail_on("a2 a3 a4", 1)
-  for name in "a2 a3 a4".words() { state.pages.remove(Address { site: "a", url: url_of(name) }) }
-  expect state.list(59) == "b1" and state.list(60) == "a1 b1"
+  var state = with_pages("a/1 a/2 a/3 a/4", 9, 9)
+  move(edit state, "a/1", "b/1", 0)
+  fail_on(edit state, "a/2 a/3 a/4", 1)
+  delete(edit state, "a/2 a/3 a/4")
+  expect list_names(edit state, 59) == "b/1" and list_names(edit state, 60) == "a/1 b/1"
 }
 
 test "a site's own limit may be above the usual one, and a full site takes no room from it" {
-  var state = with_pages("a1 a2 a3 b1 b2 b3", 4, 2)
-  _ = state.sites.update("b", site => { site.own_limit = 3 })
-  expect state.list(0) == "a1 b1 a2 b2"
+  var state = with_pages("a/1 a/2 a/3 b/1 b/2 b/3", 4, 2)
+  _ = state.sites.update("b.example", site => { site.own_limit = 3 })
+  expect list_names(edit state, 0) == "a/1 b/1 a/2 b/2"
   state.limits.daily_budget = 5
-  expect state.list(0) == "a1 b1 a2 b2 b3"
+  expect list_names(edit state, 0) == "a/1 b/1 a/2 b/2 b/3"
 }
 
 test "a page that's waiting for its owner's pace takes no room from the rest" {
-  var state = with_pages("a1", 9, 1)
-  state.slow_down("a", 30)
-  state.answer("a1", 0)
-  state.add("a2", 8)
-  expect state.list(8) == "a2"
+  var state = with_pages("a/1", 9, 1)
+  add_claim(edit state, "a.example", Pace { days_between_visits: 30 })
+  answer(edit state, "a/1", 0)
+  add_pages(edit state, "a/2", 8)
+  expect list_names(edit state, 8) == "a/2"
 }
 
 test "a witness takes up one place, and only within its site's limit" {
-  (budget, limit, list) = each((2, 1, "a2 b1"), (9, 3, "a2 a1 b1 a3"))
-  var state = with_pages("a1", budget, limit)
-  state.fail_on("a1", 0)
-  state.add("a2 a3 b1", 2)
-  expect state.list(2) == list
+  (budget, limit, list) = each((2, 1, "a/2 b/1"), (9, 3, "a/2 a/1 b/1 a/3"))
+  var state = with_pages("a/1", budget, limit)
+  fail_on(edit state, "a/1", 0)
+  add_pages(edit state, "a/2 a/3 b/1", 2)
+  expect list_names(edit state, 2) == list
 }
 
 test "a witness that's listed already leaves the room to its failing page" {
-  var state = with_pages("a1 a2", 1, 9)
-  state.fail_on("a1", 0)
-  expect state.list(1) == "a2"
+  var state = with_pages("a/1 a/2", 1, 9)
+  fail_on(edit state, "a/1", 0)
+  expect list_names(edit state, 1) == "a/2"
   state.limits.daily_budget = 2
-  expect state.list(1) == "a2 a1"
+  expect list_names(edit state, 1) == "a/2 a/1"
 }
 
 test "no witness is sent once the site has answered that day" {
-  var state = with_pages("a1 a2 a3", 9, 9)
-  state.fail_on("a1", 0)
-  state.answer("a2", 0)
-  state.answer("a3", 1)
-  expect state.list(1) == "a1"
+  var state = with_pages("a/1 a/2 a/3", 9, 9)
+  fail_on(edit state, "a/1", 0)
+  answer(edit state, "a/2", 0)
+  answer(edit state, "a/3", 1)
+  expect list_names(edit state, 1) == "a/1"
 }
 
 test "a failure that's ignored doesn't decide whether a page brings a witness" {
-  (is_gone_first, list) = each((true, "a1"), (false, "a1 a2"))
-  var state = with_pages("a1 a2", 9, 9)
-  state.answer("a2", 0)
-  if is_gone_first { state.say_gone("a1", 0) }
-  state.fail_on("a1", 0)
-  state.say_gone("a1", 0)
-  expect state.list(1) == list
+  (is_gone_first, list) = each((true, "a/1"), (false, "a/1 a/2"))
+  var state = with_pages("a/1 a/2", 9, 9)
+  answer(edit state, "a/2", 0)
+  if is_gone_first { say_gone(edit state, "a/1", 0) }
+  fail_on(edit state, "a/1", 0)
+  say_gone(edit state, "a/1", 0)
+  expect list_names(edit state, 1) == list
 }
 
 test "an expired page's recheck needs no witness" {
-  var state = with_pages("a1 a2", 9, 9)
+  var state = with_pages("a/1 a/2", 9, 9)
   for day in 0..=40 by 10 {
-    state.answer("a2", day)
-    state.fail_on("a1", day)
+    answer(edit state, "a/2", day)
+    fail_on(edit state, "a/1", day)
   }
 
-  state.answer("a2", 99)
-  expect state.list(100) == "a1"
+  answer(edit state, "a/2", 99)
+  expect list_names(edit state, 100) == "a/1"
 }
 
 test "a page that's never reported on doesn't hold up the rest of its site" {
-  var state = with_pages("a1 a2", 9, 1)
-  expect state.list(0) == "a1" and state.list(1) == "a2"
+  var state = with_pages("a/1 a/2", 9, 1)
+  expect list_names(edit state, 0) == "a/1" and list_names(edit state, 1) == "a/2"
 }
 
 test "a probe that's never reported on doesn't keep its site asleep" {
-  var state = with_pages("a1 a2 a3 a4", 9, 9)
-  state.fail_on("a1 a2 a3", 0)
-  expect List.filled_by(9, i => i + 1).any(day => state.list(day) == "a1")
+  var state = with_pages("a/1 a/2 a/3 a/4", 9, 9)
+  fail_on(edit state, "a/1 a/2 a/3", 0)
+  expect List.filled_by(9, i => i + 1).any(day => list_names(edit state, day) == "a/1")
 }
 
 test "a probe that gets no report is replaced the next day, behind what has waited longer" {
-  var state = with_pages("a1 a2 a3 a4", 1, 9)
-  state.fail_on("a1 a2 a3", 0)
-  expect state.list(3) == "a4"
-  state.add("b1", 3)
-  expect state.list(4) == "b1" and state.list(5) == "a1"
+  var state = with_pages("a/1 a/2 a/3 a/4", 1, 9)
+  fail_on(edit state, "a/1 a/2 a/3", 0)
+  expect list_names(edit state, 3) == "a/4"
+  add_pages(edit state, "b/1", 3)
+  expect list_names(edit state, 4) == "b/1" and list_names(edit state, 5) == "a/1"
 }
 
 test "a sleeping site whose only live page gets no report still has its rechecks" {
-  var state = with_pages("a1 a2 a3 a4 a5", 9, 9)
-  state.move("a1", "a5", 0)
-  state.fail_on("a2 a3 a4", 1)
-  for name in "a2 a3 a4".words() { state.pages.remove(Address { site: "a", url: url_of(name) }) }
-  expect state.list(59) == "a5" and state.list(60) == "a1"
+  var state = with_pages("a/1 a/2 a/3 a/4 a/5", 9, 9)
+  move(edit state, "a/1", "a/5", 0)
+  fail_on(edit state, "a/2 a/3 a/4", 1)
+  delete(edit state, "a/2 a/3 a/4")
+  expect list_names(edit state, 59) == "a/5" and list_names(edit state, 60) == "a/1"
 }
 
 test "a witness that gets no report doesn't keep its failing page's place" {
-  var state = with_pages("a1 a2", 9, 1)
-  state.fail_on("a1", 0)
-  expect state.list(1) == "a2" and state.list(2) == "a1"
+  var state = with_pages("a/1 a/2", 9, 1)
+  fail_on(edit state, "a/1", 0)
+  expect list_names(edit state, 1) == "a/2" and list_names(edit state, 2) == "a/1"
 }
 
 test "a page has the first kind that fits" {
-  var state = with_pages("a1 b1 c1 d1 e1 f1", 9, 9)
-  state.change("a1 b1 c1 f1", 0)
-  state.move("a1", "g1", 1)
-  state.fail_on("a1 b1", 2)
-  state.answer("e1", 2)
-  _ = catalog.remove(edit state, Address { site: "f", url: url_of("f1") })
-  state.add("f1", 4)
-  expect state.list_kinds(70) == "d1:new g1:new b1:retry c1:changing f1:new e1:routine a1:routine"
+  var state = with_pages("a/1 b/1 c/1 d/1 e/1 f/1", 9, 9)
+  change(edit state, "a/1 b/1 c/1 f/1", 0)
+  move(edit state, "a/1", "g/1", 1)
+  fail_on(edit state, "a/1 b/1", 2)
+  answer(edit state, "e/1", 2)
+  delete(edit state, "f/1")
+  add_pages(edit state, "f/1", 4)
+  expect list_kinds(edit state, 70)
+    == "d/1:new g/1:new b/1:retry c/1:changing f/1:new e/1:routine a/1:routine"
 }
 
 test "a page stops being `changing` when its interval reaches a week" {
-  var state = with_pages("a1", 9, 9)
-  state.change("a1", 0)
-  state.answer("a1", 3)
-  expect state.list_kinds(8) == "a1:changing"
-  state.answer("a1", 8)
-  expect state.list_kinds(16) == "a1:routine"
+  var state = with_pages("a/1", 9, 9)
+  change(edit state, "a/1", 0)
+  answer(edit state, "a/1", 3)
+  expect list_kinds(edit state, 8) == "a/1:changing"
+  answer(edit state, "a/1", 8)
+  expect list_kinds(edit state, 16) == "a/1:routine"
 }
 
 test "on a site that's asleep or has vanished, a page that never failed is a retry" {
-  var state = with_pages("a1 a2 a3 a4", 9, 9)
-  state.fail_on("a1 a2 a3", 0)
-  expect state.list_kinds(1) == "a4:retry"
+  var state = with_pages("a/1 a/2 a/3 a/4", 9, 9)
+  fail_on(edit state, "a/1 a/2 a/3", 0)
+  expect list_kinds(edit state, 1) == "a/4:retry"
 
-  for day in 30..=180 by 30 { state.fail_on("a1", day) }
-  state.add("a5", 180)  // This is the witness, which goes first on a silent site.
-  expect state.site("a").condition() == :vanished
-  expect state.list_kinds(180) == "a5:retry a2:retry a3:retry a4:retry"
+  for day in 30..=180 by 30 { fail_on(edit state, "a/1", day) }
+  add_pages(edit state, "a/5", 180)  // This is the witness, which goes first on a silent site.
+  expect state.site("a.example").condition() == :vanished
+  expect list_kinds(edit state, 180) == "a/5:retry a/2:retry a/3:retry a/4:retry"
 }
 
 test "a witness is a retry, unless it was ahead of the failing page anyway" {
-  (added_on, list) = each((0, "a2:new a1:retry"), (5, "a1:retry a2:retry"))
-  var state = with_pages("a1 a3", 9, 9)
-  state.move("a3", "a1", 1)  // The site has answered, and only a2 can be the witness.
-  state.fail_on("a1", 1)
-  state.add("a2", added_on)
-  expect state.list_kinds(5) == list
+  (added_on, list) = each((0, "a/2:new a/1:retry"), (5, "a/1:retry a/2:retry"))
+  var state = with_pages("a/1 a/3", 9, 9)
+  move(edit state, "a/3", "a/1", 1)  // The site has answered, and only a/2 can be the witness.
+  fail_on(edit state, "a/1", 1)
+  add_pages(edit state, "a/2", added_on)
+  expect list_kinds(edit state, 5) == list
 }
 
 test "sites take turns within a share, counting the pages that they have already" {
-  var state = with_pages("a1 b1 c1", 4, 9)
-  state.answer("a1 b1 c1", 0)
-  state.add("a2 a3", 8)
-  state.add("d1 d2", 9)
+  var state = with_pages("a/1 b/1 c/1", 4, 9)
+  answer(edit state, "a/1 b/1 c/1", 0)
+  add_pages(edit state, "a/2 a/3", 8)
+  add_pages(edit state, "d/1 d/2", 9)
   state.shares.new = 75
-  expect state.list_kinds(9) == "a1:routine d1:new a2:new d2:new"
+  expect list_kinds(edit state, 9) == "a/1:routine d/1:new a/2:new d/2:new"
 }
 
 test "a witness that a share had no room for goes before the rest" {
-  var state = with_pages("a1 b1 c1 d1 d2", 4, 9)
-  state.answer("a1 b1 c1", 0)
-  state.answer("d2", 8)
-  state.fail_on("d1", 8)
+  var state = with_pages("a/1 b/1 c/1 d/1 d/2", 4, 9)
+  answer(edit state, "a/1 b/1 c/1", 0)
+  answer(edit state, "d/2", 8)
+  fail_on(edit state, "d/1", 8)
   state.shares = Shares { retry: 25, new: 50, changing: 0 }
-  expect state.list_kinds(9) == "a1:routine d1:retry d2:retry b1:routine"
+  expect list_kinds(edit state, 9) == "a/1:routine d/1:retry d/2:retry b/1:routine"
 }
 
 test "missing witnesses come after the shares, in their failing pages' turns" {
-  (budget, list) = each((9, "b1 a1 c1 b2 a2"), (4, "b1 a1 c1 b2"))
-  var state = with_pages("a1 a2 b1 b2", budget, 2)
-  state.answer("a2 b2", 0)
-  state.fail_on("a1 b1", 0)
-  state.fail_on("a1", 1)
-  state.answer("a2", 2)
-  state.add("c1", 5)
+  (budget, list) = each((9, "b/1 a/1 c/1 b/2 a/2"), (4, "b/1 a/1 c/1 b/2"))
+  var state = with_pages("a/1 a/2 b/1 b/2", budget, 2)
+  answer(edit state, "a/2 b/2", 0)
+  fail_on(edit state, "a/1 b/1", 0)
+  fail_on(edit state, "a/1", 1)
+  answer(edit state, "a/2", 2)
+  add_pages(edit state, "c/1", 5)
   state.shares.new = 50
-  expect state.list(5) == list
+  expect list_names(edit state, 5) == list
 }
 
 test "a witness that goes first isn't sent again when its failing page follows" {
-  var state = with_pages("a1 a2 a3", 9, 3)
-  state.answer("a2 a3", 0)
-  state.fail_on("a1", 1)
+  var state = with_pages("a/1 a/2 a/3", 9, 3)
+  answer(edit state, "a/2 a/3", 0)
+  fail_on(edit state, "a/1", 1)
   state.shares.retry = 90
-  expect state.list_kinds(2) == "a2:retry a1:retry"
+  expect list_kinds(edit state, 2) == "a/2:retry a/1:retry"
 }
 
 test "an owner's pages a day are cut to the open part too" {
-  var state = with_pages("a1 a2", 10, 10)
-  state.answer("a1 a2", 0)
-  state.add("a3", 8)
-  pace = Pace { pages_per_day: 2 }
-  state.claims.put(("a", "ann"), Claim { code: "c", is_verified: true, pace })
+  var state = with_pages("a/1 a/2", 10, 10)
+  answer(edit state, "a/1 a/2", 0)
+  add_pages(edit state, "a/3", 8)
+  add_claim(edit state, "a.example", Pace { pages_per_day: 2 })
   state.shares.new = 50
-  expect state.list(8) == "a1 a3"
+  expect list_names(edit state, 8) == "a/1 a/3"
 }
