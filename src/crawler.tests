@@ -1,14 +1,13 @@
-// A crawler that asks for the list each day, and reports on it.
-import ./address
+// A crawler that asks for the list each day, and reports on it, for a year or more of a made-up
+// web.
 import ./catalog { Moved, Report, Visited }
-import ./daily_list
-import ./limits { Limits }
-import ./page { Page }
-import ./planner
+import ./fixtures { ask_for_list }
+import ./limits { Budget, Limits, SiteLimit }
 import ./shares { Shares }
 import ./state { State }
 
-pub const march_first = 20_878  // of 2027
+pub const march_first = 20_878  // of 2027, which is a Monday
+pub const bos_page = "https://bo.example/"
 
 // Returns addresses on ann.example, such as /p0 to /p4.
 pub fn anns_pages(prefix: Str, count: Size) -> List<Text> {
@@ -17,22 +16,29 @@ pub fn anns_pages(prefix: Str, count: Size) -> List<Text> {
 
 pub fn index_of(
   urls: [Text],
-  has_shares: Bool,
-  given: Limits = limits.initial,
+  daily_budget: Budget = limits.initial.daily_budget,
+  site_limit: SiteLimit = limits.initial.site_limit,
+  has_shares: Bool = false,
   day_zero: Int = march_first,
 ) -> State {
-  var state = State { limits: given }
+  var state = State { limits: Limits { daily_budget, site_limit } }
   if has_shares { state.shares = Shares { retry: 30, new: 30, changing: 10 } }
   for url in urls { _ = catalog.add(edit state, url, day_zero) }
   state
 }
 
-pub fn page_at(state: State, url: Str) -> Page {
-  at = address.parse(url) else panic("it's a web address")
-  state.pages.get(at) else panic("it was added")
+// Each of these leaves as little as it can to the open part, which parts a page from its witness.
+pub fn lopsided_shares() -> Shares {
+  (retry, new, changing) = each((90, 0, 0), (0, 90, 0), (30, 30, 30))
+  Shares { retry, new, changing }
 }
 
 pub type Outcome = changed | unchanged | moved(Text) | failed | gone | no_report
+
+// For a page that never changes, and so is seldom due while it works.
+pub fn served_if(works: Bool) -> Outcome {
+  if works { :unchanged } else { :failed }
+}
 
 // `visits` has the day and the address of each report that was accepted.
 pub data Season { visits: List<(Int, Text)> = [], first_retired: Map<Text, Int> = Map() }
@@ -73,8 +79,7 @@ pub fn follow_lists(
   var season = Season {}
   for day in first_day..until {
     today = day_zero + day
-    proposed = planner.propose(state, today)
-    for at in daily_list.hand_out(edit state, proposed, today) {
+    for at in ask_for_list(edit state, today) {
       visited = Visited { url: at.url }
       report: Report = match outcome(day, at.url) {
         :changed => :changed(visited)

@@ -1,15 +1,13 @@
 // A dead page is retired in the end, whatever the rest of its site does.
 import random
-import ./crawler { anns_pages, follow_lists, index_of, Outcome }
-import ./limits { Limits, Pace }
-import ./state { Claim }
-
-const bos_page = "https://bo.example/"
+import ./crawler { anns_pages, bos_page, follow_lists, index_of, Outcome }
+import ./fixtures { add_claim, name_of, page_at }
+import ./limits { Pace }
 
 test "beside a page that works, one that fails expires on day 31, and one that's gone on day 15" {
   (home, post) = ("https://ann.example/home", "https://ann.example/post")
   (of_post, expiry) = each((Outcome.failed, 31), (Outcome.gone, 15))
-  var state = index_of([home, post], each(false, true))
+  var state = index_of([home, post], has_shares: each(false, true))
   season =
     follow_lists(edit state, 0, 40, (_, url) => if url == post { of_post } else { :unchanged })
   expect season.first_retired.size == 1 and season.first_retired.get(post) == expiry
@@ -18,12 +16,12 @@ test "beside a page that works, one that fails expires on day 31, and one that's
 test "a dead site's pages expire within a year, though one of them is gone or has moved" {
   (dead, odd_one) = (anns_pages("d", each(50, 10)), "https://ann.example/g0")
   of_odd_one = each(Outcome.failed, :gone, :moved(bos_page))
-  var state = index_of(dead + [odd_one], each(false, true))
+  var state = index_of(dead + [odd_one], has_shares: each(false, true))
   _ = follow_lists(edit state, 0, 366, (_, url) => {
     if url == odd_one { of_odd_one } else if url == bos_page { :unchanged } else { :failed }
   })
 
-  expect dead.count(url => crawler.page_at(state, url).standing is :expired) == dead.size
+  expect dead.count(url => page_at(state, name_of(url)).standing is :expired) == dead.size
 }
 
 test "a site that serves no page is retired within a year, whatever mix of errors it gives" {
@@ -40,7 +38,7 @@ test "a site that serves no page is retired within a year, whatever mix of error
     }
   }
 
-  var state = index_of(urls, rng.below(2) == 0)
+  var state = index_of(urls, has_shares: rng.below(2) == 0)
   season = follow_lists(edit state, 0, dead_from + 366, (day, url) => {
     if day < dead_from or url == bos_page { return :changed }
     outcomes.get(url) else :failed
@@ -52,10 +50,9 @@ test "a site that serves no page is retired within a year, whatever mix of error
 test "at one page a day, a dead page expires within 15 months despite a rare timeout" {
   (good, dead) = (anns_pages("p", 5), "https://ann.example/dead")
   period = each(90, 30, 150)
-  var state = index_of(good + [dead], each(false, true))
+  var state = index_of(good + [dead], has_shares: each(false, true))
   if each(false, true) {
-    pace = Pace { pages_per_day: 1 }
-    state.claims.insert(("ann.example", "ann"), Claim { code: "c", is_verified: true, pace })
+    add_claim(edit state, "ann.example", Pace { pages_per_day: 1 })
   } else {
     state.limits.site_limit = 1
   }
@@ -80,7 +77,7 @@ test "at one page a day, stray timeouts and rare outages keep no dead page for t
   })
 
   (daily_budget, site_limit) = [(1, 10), (200, 1)][rng.below(2)]
-  var state = index_of(good + dead, rng.below(2) == 0, Limits { daily_budget, site_limit })
+  var state = index_of(good + dead, daily_budget, site_limit, has_shares: rng.below(2) == 0)
   season = follow_lists(edit state, 0, 730, (day, url) => {
     if dead.has(url) or is_down[day] { :failed } else { of_good }
   })

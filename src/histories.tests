@@ -4,10 +4,9 @@ import random
 import server/saved_state
 import ./address { Address }
 import ./catalog { Moved, Report, Visited }
-import ./daily_list
+import ./fixtures { add_claim, ask_for_list }
 import ./limits { DaysBetweenVisits, Limits, Pace }
-import ./planner
-import ./state { Claim, keeper_role, State }
+import ./state { keeper_role, State }
 import ./worlds
 
 data Diary {
@@ -83,9 +82,8 @@ fn delete_page(edit state: State, edit diary: Diary, url: Str) {
   _ = diary.moved.swap_remove(url)
 }
 
-fn ask_for_list(edit state: State, edit diary: Diary, today: Int) {
-  proposed = planner.propose(state, today)
-  list = daily_list.hand_out(edit state, proposed, today)
+fn check_list(edit state: State, edit diary: Diary, today: Int) {
+  list = ask_for_list(edit state, today)
   expect Set.of(list).size == list.size and list.all(at => at.url.starts_with("https://"))
 
   for at in list {
@@ -133,8 +131,7 @@ fn play(
 ) -> Bool {
   var state = State { limits: Limits { daily_budget: 3, site_limit: 2 } }
   gap: DaysBetweenVisits = [1, 2, 10, 45][Int(seed % 4)]
-  pace = Pace { days_between_visits: gap }
-  state.claims.insert(("site1", "ann"), Claim { code: "c", is_verified: true, pace })
+  add_claim(edit state, "site1", Pace { days_between_visits: gap })
   var rng = random.new(seed), diary = Diary { gap, says_gone }, latest = 100, has_expired = false
   for _ in 0..300 {
     latest += [0, 0, 0, 1, 1, 9, 40][rng.below(7)]
@@ -144,7 +141,7 @@ fn play(
     before = copy state
     match rng.below(if deletes { 5 } else { 4 }) {
       0 => add_page(edit state, diary, pick_url(edit rng), today)
-      1 => ask_for_list(edit state, edit diary, today)
+      1 => check_list(edit state, edit diary, today)
       4 => delete_page(edit state, edit diary, pick_url(edit rng))
       else => for _ in 0..4 { send_report(edit state, edit diary, edit rng, today) }
     }

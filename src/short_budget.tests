@@ -2,9 +2,9 @@
 // README's table of settings comes from `crawl(1_800, 60, shares)`.
 import random
 import ./catalog { Report, Visited }
-import ./daily_list
+import ./crawler { retired }
+import ./fixtures { ask_for_list }
 import ./limits { Budget, Limits }
-import ./planner
 import ./shares { Shares }
 import ./state { State }
 
@@ -60,14 +60,13 @@ fn crawl(site_count: Int, daily_budget: Budget, shares: Shares) -> Tally {
       for entry in entries { _ = catalog.add(edit state, entry.key, today) }
     }
 
-    proposed = planner.propose(state, today)
-    for at in daily_list.hand_out(edit state, proposed, today) {
+    for at in ask_for_list(edit state, today) {
       edit page = web.get(at.url) else panic("it was added")
       page.visits += 1
       catalog.record(edit state, page.report(at.url, today), today)
     }
 
-    for at in state.pages.all_by(it => it.retired).keys() { was_retired.add(at.url) }
+    was_retired.extend(retired(state))
   }
 
   var tally = Tally { pages: web.size }

@@ -1,11 +1,10 @@
 // A page that gets no report never expires, and never keeps the others from being visited.
 import random
 import ./catalog
-import ./crawler { anns_pages, follow_lists, index_of, Outcome, page_at, retired }
-import ./limits { Limits }
+import ./crawler { anns_pages, bos_page, follow_lists, index_of, march_first, Outcome, retired }
+import ./fixtures { page_at }
 
 const private = "https://ann.example/private"
-const bos_page = "https://bo.example/"
 
 fn no_report_or_a_refused_one() -> Outcome {
   each(Outcome.no_report, :moved("https://münchen.example/"))
@@ -13,7 +12,7 @@ fn no_report_or_a_refused_one() -> Outcome {
 
 test "a site is visited again after a short outage, though one of its pages gets no report" {
   (pages, of_private) = (anns_pages("p", 5), no_report_or_a_refused_one())
-  var state = index_of(pages + [private], each(false, true))
+  var state = index_of(pages + [private], has_shares: each(false, true))
   _ = follow_lists(edit state, 0, 10, (day, url) => {
     if url == private { of_private } else if day >= 7 { :failed } else { :changed }
   })
@@ -29,18 +28,19 @@ test "a site is visited again after a short outage, though one of its pages gets
 
 test "a site that dies loses its pages within a year, except the one that gets no report" {
   (pages, of_private) = (anns_pages("p", 5), no_report_or_a_refused_one())
-  var state = index_of(pages + [private], each(false, true))
+  var state = index_of(pages + [private], has_shares: each(false, true))
   _ = follow_lists(edit state, 0, 366, (day, url) => {
     if url == private { of_private } else if day >= 7 { :failed } else { :changed }
   })
 
   expect retired(state) == pages
-  expect page_at(state, private).standing == :live and page_at(state, private).failed_days() == 0
+  page = page_at(state, "ann/private")
+  expect page.standing == :live and page.failed_days() == 0
 }
 
 test "on a budget of 1, an outage and a page that gets no report stop neither site's visits" {
-  (pages, given) = (anns_pages("p", 5), Limits { daily_budget: 1, site_limit: 10 })
-  var state = index_of(pages + [private, bos_page], each(false, true), given)
+  pages = anns_pages("p", 5)
+  var state = index_of(pages + [private, bos_page], daily_budget: 1, has_shares: each(false, true))
   season = follow_lists(edit state, 0, 731, (day, url) => {
     if url == private { return :no_report }
     if url != bos_page and 100 <= day <= 109 { :failed } else { :changed }
@@ -55,11 +55,9 @@ test "no number of pages that get no report delays the end of an outage" {
   (pages, unreported) = (anns_pages("p", 5), anns_pages(["a", "z"][rng.below(2)], rng.below(100)))
   back_on = 20 + rng.below(130)
   added_on = 1 + rng.below(back_on)
-  var state = index_of(pages, rng.below(2) == 0)
+  var state = index_of(pages, has_shares: rng.below(2) == 0)
   _ = follow_lists(edit state, 0, added_on, (day, _) => if day < 7 { :changed } else { :failed })
-  for url in unreported {
-    _ = catalog.add(edit state, url, crawler.march_first + added_on)
-  }
+  for url in unreported { _ = catalog.add(edit state, url, march_first + added_on) }
 
   season = follow_lists(edit state, added_on, back_on + 15, (day, url) => {
     if not pages.has(url) { :no_report } else if 7 <= day < back_on { :failed } else { :changed }
@@ -79,7 +77,7 @@ test "pages that get no report take no more than their turns, before and after a
   back_on = down_from + 1 + rng.below(120)
   (daily_budget, site_limit) = [(1, 10), (200, 1), (2, 2), (200, 10)][rng.below(4)]
   urls = good + dead + unreported + [bos_page]
-  var state = index_of(urls, rng.below(2) == 0, Limits { daily_budget, site_limit })
+  var state = index_of(urls, daily_budget, site_limit, has_shares: rng.below(2) == 0)
   season = follow_lists(edit state, 0, 401, (day, url) => {
     if url == bos_page { return :changed }
     if unreported.has(url) and day >= forbidden_from { return :no_report }

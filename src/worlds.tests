@@ -3,13 +3,12 @@
 import random
 import ./address { Address }
 import ./catalog { Moved, Report, Visited }
-import ./daily_list
+import ./fixtures { add_claim, ask_for_list }
 import ./kind { Kind }
 import ./limits { Limits, Pace }
 import ./page { Page }
-import ./planner
 import ./shares { Shares }
-import ./state { Claim, State }
+import ./state { State }
 
 const site_count = 12
 
@@ -52,14 +51,12 @@ fn take_a_step(edit state: State, edit rng: random.Rng, today: Int) {
     1 => _ = state.sites.update(at.site, site => { site.own_limit = rng.below(7) })
     2 => {
       pace = Pace { days_between_visits: 1 + rng.below(12), pages_per_day: 1 + rng.below(7) }
-      is_verified = rng.below(2) == 0
-      state.claims.put((at.site, "ann"), Claim { code: "c", is_verified, pace })
+      add_claim(edit state, at.site, pace, is_verified: rng.below(2) == 0)
     }
     3 => {
       state.limits = pick_limits(edit rng)
       state.shares = pick_shares(edit rng)
-      proposed = planner.propose(state, today)
-      for listed in daily_list.hand_out(edit state, proposed, today) {
+      for listed in ask_for_list(edit state, today) {
         if rng.below(4) > 0 { report_on(edit state, edit rng, listed, today) }
       }
     }
