@@ -5,7 +5,7 @@ import server/request_search
 import server/scenarios { anonymous, becomes_true, kill, start }
 import server/two_worlds
 import ./calendar
-import ./crawler { march_first }
+import ./crawls/crawler { march_first }
 import ./kind { Kind }
 import ./scenes {
   add_pages, ask_for_list, claim_site, delete_page, get_backlog, get_page, keeper, kinds_in,

@@ -1,8 +1,10 @@
 // A page that gets no report never expires, and never keeps the others from being visited.
 import random
-import ./catalog
-import ./crawler { anns_pages, bos_page, follow_lists, index_of, march_first, Outcome, retired }
-import ./fixtures { page_at }
+import ./crawler {
+  anns_pages, bos_page, follow_lists, index_of, march_first, Outcome, retired, served_if,
+}
+import /src/catalog
+import /src/fixtures { page_at }
 
 const private = "https://ann.example/private"
 
@@ -87,4 +89,26 @@ test "pages that get no report take no more than their turns, before and after a
   expect season.first_retired.keys().all(url => dead.has(url))
   expect season.longest_gap([bos_page], 0, 400) < 30
   for url in good { expect season.longest_gap([url], 300, 400) < 45 }
+}
+
+test "whichever pages are never reported on, the rest are still looked after" (
+  is_skipped: [Bool; 6],
+) {
+  (budget, limit) = each((1, 9), (9, 1), (2, 2), (9, 9))
+  pages = anns_pages("p", 8)
+  var state = index_of(pages, budget, limit)
+
+  // Page 6 is dead, page 7 is always reported on, and the site sleeps for a month.
+  skipped = [0, 1, 2, 3, 4, 5].filter(i => is_skipped[i]).map(i => pages[i])
+  _ = follow_lists(edit state, 0, 500, (day, url) => {
+    if skipped.has(url) { return :no_report }
+    served_if(not (20 <= day < 50) and url != pages[6])
+  })
+
+  expect retired(state) == [pages[6]]
+  for (at, page) in state.pages.all().to_list() {
+    if not skipped.has(at.url) and not page.is_retired() {
+      expect page.failed_days() == 0 and page.due > 490
+    }
+  }
 }

@@ -1,12 +1,12 @@
-// These tests crawl a made-up web for two years, on a budget that can't keep up with it. The
-// README's table of settings comes from `crawl(1_800, 60, shares)`.
+// These tests crawl on a budget that can't keep up. The README's table of shares comes from
+// `crawl(1_800, 60, shares)`, which covers two years.
 import random
-import ./catalog { Report, Visited }
-import ./crawler { retired }
-import ./fixtures { ask_for_list }
-import ./limits { Budget, Limits }
-import ./shares { Shares }
-import ./state { State }
+import ../catalog { Report, Visited }
+import ./crawler { anns_pages, follow_lists, index_of, march_first, retired }
+import ../fixtures { add_pages, ask_for_list }
+import ../limits { Budget, Limits }
+import ../shares { Shares }
+import ../state { State }
 
 const days = 730
 
@@ -96,4 +96,11 @@ test "on a short budget, each share buys what it's for, and routine visits pay f
   expect shared_out.lively_visits > 2 * without.lively_visits
   expect shared_out.quiet_revisits < without.quiet_revisits
   expect shared_out.wrongly_retired == 0 and without.wrongly_retired == 0
+}
+
+test "a large site doesn't crowd out the small ones" {
+  var state = index_of(anns_pages("p", 200), 4, 9)
+  for i in 0..10 { add_pages(edit state, "small{i}", march_first) }
+  season = follow_lists(edit state, 0, 4, (_, _) => :unchanged)
+  expect season.visits.count(((_, url)) => url.contains("small")) == 10
 }
