@@ -3,6 +3,8 @@ import ./fixtures {
 }
 import ./page { Standing }
 
+// Strikes and hints
+
 test "failures during an outage don't make up a page's five strikes" {
   var state = with_pages("a/home a/lost")
   for day in [0, 10, 20] { fail_on(edit state, "a/lost", day) }
@@ -21,19 +23,6 @@ test "failures during an outage don't make up a page's five strikes" {
   }
 }
 
-test "a move is an answer, which ends an outage and makes that day's failures strikes" {
-  var state = with_pages("a/old a/x a/y a/z")
-  fail_on(edit state, "a/x a/y a/z", 1)
-  expect state.site("a.example").condition() == :asleep
-
-  move(edit state, "a/old", "b/old", 1)
-  expect state.site("a.example").condition() == :awake and state.site("a.example").last_answer == 1
-  expect page_at(state, "a/x").trouble?.strikes == 1
-
-  // Nobody has been to the new address yet.
-  expect state.site("b.example") == Site()
-}
-
 test "a retired page's failures say nothing about its site" {
   has_moved = each(true, false)
   var state = with_pages("a/home a/lost")
@@ -50,6 +39,18 @@ test "a retired page's failures say nothing about its site" {
   before = state.site("a.example")
   for day in 41..300 by 30 { fail_on(edit state, "a/lost", day) }
   expect state.site("a.example") == before
+}
+
+test "a strike is one hint, whether or not the site had answered on the days between" {
+  var state = with_pages("a/home a/lost")
+  fail_on(edit state, "a/lost", 0)
+  answer(edit state, "a/home", 0)
+  expect page_at(state, "a/lost").trouble?.hints == 1
+
+  answer(edit state, "a/home", 1)
+  fail_on(edit state, "a/lost", 2)
+  answer(edit state, "a/home", 2)
+  expect page_at(state, "a/lost").trouble?.hints == 2
 }
 
 test "a recovery costs the other pages one hint, and the end of a timeout costs none" {
@@ -92,6 +93,8 @@ test "a failing page's `gone` is a recovery only if it wakes its site" {
   expect page_at(state, "a/lost").trouble?.hints == hints
     and page_at(state, "a/lost").standing == standing
 }
+
+// Pages that are gone
 
 test "a `gone` changes nothing if the clock has been set back to before the page's last report" {
   var state = with_pages("a/post a/x a/y")
@@ -173,16 +176,19 @@ test "a `gone` is a strike that can end a month of failures, without waiting two
   expect page_at(state, "a/post").standing == :expired
 }
 
-test "a strike is one hint, whether or not the site had answered on the days between" {
-  var state = with_pages("a/home a/lost")
-  fail_on(edit state, "a/lost", 0)
-  answer(edit state, "a/home", 0)
-  expect page_at(state, "a/lost").trouble?.hints == 1
+// Moves
 
-  answer(edit state, "a/home", 1)
-  fail_on(edit state, "a/lost", 2)
-  answer(edit state, "a/home", 2)
-  expect page_at(state, "a/lost").trouble?.hints == 2
+test "a move is an answer, which ends an outage and makes that day's failures strikes" {
+  var state = with_pages("a/old a/x a/y a/z")
+  fail_on(edit state, "a/x a/y a/z", 1)
+  expect state.site("a.example").condition() == :asleep
+
+  move(edit state, "a/old", "b/old", 1)
+  expect state.site("a.example").condition() == :awake and state.site("a.example").last_answer == 1
+  expect page_at(state, "a/x").trouble?.strikes == 1
+
+  // Nobody has been to the new address yet.
+  expect state.site("b.example") == Site()
 }
 
 test "a page that moves again is followed, and one that stays where it moved keeps its date" {
@@ -197,6 +203,31 @@ test "a page that moves again is followed, and one that stays where it moved kee
   for day in [80, 90] { answer(edit state, "a/old", day) }
   expect page_at(state, "a/old").since == 80
 }
+
+test "a move to any gemini, gopher or ftp address retires the page, and adds nothing" (
+  is_upper: [Bool; 6],
+  rest: Text,
+) {
+  var to = ""
+  for i, letter in each("gemini", "gopher", "ftp").bytes {
+    to.add("{Char(if is_upper[i] { letter.upper_ascii() } else { letter })}")
+  }
+
+  to.add("://{each("a", "Capsule.example:1965", "[::1]")}")
+  to.add(each("", "/{rest}", "?{rest}", "#{rest}"))
+  var state = with_pages("a/old")
+  record(edit state, :moved(Moved { url: url_of("a/old"), to }), 1) catch :bad_target {
+    expect to.size > 2_000
+    return
+  }
+
+  expect page_at(state, "a/old").is_retired() and page_at(state, "a/old").has_moved_to(to)
+  expect state.site("a.example").last_answer == 1
+    and state.pages.size() == 1
+    and state.sites.size() == 1
+}
+
+// Deleted pages
 
 test "a page that comes back is new, so even that day's failure counts" {
   answers_first = each(true, false)
@@ -232,27 +263,4 @@ test "an address keeps its last days through any number of deletions" {
 
   delete(edit state, "a/unseen")
   expect state.deleted.size() == 0
-}
-
-test "a move to any gemini, gopher or ftp address retires the page, and adds nothing" (
-  is_upper: [Bool; 6],
-  rest: Text,
-) {
-  var to = ""
-  for i, letter in each("gemini", "gopher", "ftp").bytes {
-    to.add("{Char(if is_upper[i] { letter.upper_ascii() } else { letter })}")
-  }
-
-  to.add("://{each("a", "Capsule.example:1965", "[::1]")}")
-  to.add(each("", "/{rest}", "?{rest}", "#{rest}"))
-  var state = with_pages("a/old")
-  record(edit state, :moved(Moved { url: url_of("a/old"), to }), 1) catch :bad_target {
-    expect to.size > 2_000
-    return
-  }
-
-  expect page_at(state, "a/old").is_retired() and page_at(state, "a/old").has_moved_to(to)
-  expect state.site("a.example").last_answer == 1
-    and state.pages.size() == 1
-    and state.sites.size() == 1
 }
