@@ -3,8 +3,8 @@ import random
 import ./crawler {
   anns_pages, follow_lists, index_of, lopsided_shares, Outcome, retired, served_if,
 }
-import /src/fixtures { add_claim }
-import /src/limits { Pace }
+import ../fixtures { add_claim }
+import ../limits { Pace }
 
 test "beside a page that works, one that fails expires on day 31, and one that's gone on day 15" {
   (home, post) = ("https://ann.example/home", "https://ann.example/post")

@@ -1,7 +1,7 @@
 // A site that serves no page for half a year has vanished, and its pages are retired.
 import random
 import ./crawler { anns_pages, bos_page, follow_lists, index_of, Outcome, retired, served_if }
-import /src/fixtures { name_of, page_at }
+import ../fixtures { name_of, page_at }
 
 test "a vanished site's pages expire after half a year, and return if it does" {
   page_count = each(1, 20)

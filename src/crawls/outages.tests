@@ -1,7 +1,7 @@
 // A site that's down for a while loses no good page, and is soon found when it's back.
 import ./crawler { anns_pages, follow_lists, index_of, march_first, served_if }
-import /src/fixtures { add_claim, add_pages, move }
-import /src/limits { Pace }
+import ../fixtures { add_claim, add_pages, move }
+import ../limits { Pace }
 
 test "a site that sleeps for five months loses no pages, costs little, and is found again" {
   (page_count, limit) = (each(1, 2, 40), each(1, 9))

@@ -3,8 +3,8 @@ import random
 import ./crawler {
   anns_pages, bos_page, follow_lists, index_of, march_first, Outcome, retired, served_if,
 }
-import /src/catalog
-import /src/fixtures { page_at }
+import ../catalog
+import ../fixtures { page_at }
 
 const private = "https://ann.example/private"
 
