@@ -11,6 +11,9 @@ import ./page { Page }
 import ./planner
 import ./state { Claim, State }
 
+// The crawls and the scenes begin on this day, which is Monday 2027-03-01.
+pub const march_first = 20_878
+
 pub fn url_of(name: Str) -> Text {
   (site, path) = name.cut('/')
   "https://{site}.example/{path else ""}"

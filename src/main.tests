@@ -1,19 +1,22 @@
 import tasks
-import time
 import server/access_test { Customer }
 import server/request_search
-import server/scenarios { anonymous, becomes_true, kill, start }
+import server/scenarios { anonymous, as_user, becomes_true, kill, start, TestClient }
 import server/two_worlds
 import ./calendar
-import ./crawls/crawler { march_first }
 import ./kind { Kind }
-import ./scenes {
-  add_pages, ask_for_list, claim_site, delete_page, get_backlog, get_page, keeper, kinds_in,
-  pass_days, report, report_move, report_proof, retired, server_settings, set_limits, set_shares,
-  sign_up, slow_down, urls_in,
+import ./scenes/falling_behind {
+  fall_behind, fall_behind_with_a_sleeping_site, front_pages, lose_a_page_behind,
+}
+import ./scenes/steps {
+  add_and_report, add_pages, ask_for_list, claim_site, delete_page, due_day, get_backlog, get_page,
+  get_site, go_to_day, home, keeper, kinds_in, lost, new_home, pace_path, pass_days, record_of,
+  report, report_move, report_proof, retired, server_settings, set_limits, set_shares, sign_up,
+  sign_up_owner, slow_down, urls_in,
 }
 
-fn with_server(scene: fn()) { scenarios.run(main, settings: server_settings, scene) }
+// The tests in scenes/ run the server with this too.
+pub fn with_server(scene: fn()) { scenarios.run(main, settings: server_settings, scene) }
 
 test "a page is added once however it's spelled, and outlasts a crash" with scenarios {
   with_server(() => {
@@ -50,8 +53,6 @@ test "a batch has at most 1,000 pages" with scenarios {
     expect add_pages(urls[..1_000]).int_at("added") == 1_000
   })
 }
-
-const home = "https://ann.example/"
 
 test "reports set a page's interval and its next visit" with scenarios {
   with_server(() => {
@@ -128,16 +129,16 @@ test "three failures with no answer are an outage, which any answer ends" with s
     urls = List.filled_by(3, i => "{home}{i}")
     _ = add_pages(urls)
     _ = report("failed", [urls[0], urls[0], urls[1]])
-    expect keeper().get("/sites/ann.example").text_at("condition") == "awake"
+    expect get_site("ann.example").text_at("condition") == "awake"
     _ = report("failed", [urls[2]])
-    expect keeper().get("/sites/Ann.Example").text_at("condition") == "asleep"
+    expect get_site("Ann.Example").text_at("condition") == "asleep"
     expect get_page(urls[0]).int_at("failed_days") == 1
 
     pass_days(1)
     _ = report("unchanged", [urls[1]])
-    expect keeper().get("/sites/ann.example").text_at("condition") == "awake"
-    expect keeper().get("/sites/ann.example").int_at("pages") == 3
-    expect keeper().get("/sites/bo.example").status() == 404
+    expect get_site("ann.example").text_at("condition") == "awake"
+    expect get_site("ann.example").int_at("pages") == 3
+    expect get_site("bo.example").status() == 404
   })
 }
 
@@ -150,12 +151,10 @@ test "changing a site's limit, or adding a page to it, doesn't end its outage" w
     expect reply.text_at("condition") == "asleep"
 
     _ = add_pages([home])
-    site = keeper().get("/sites/ann.example")
+    site = get_site("ann.example")
     expect site.text_at("condition") == "asleep" and site.int_at("pages_per_day") == 2
   })
 }
-
-const lost = "https://ann.example/lost"
 
 test "a missing page becomes doubtful and then expires, whichever report comes first"
     with scenarios {
@@ -191,8 +190,6 @@ test "a doubtful page doesn't expire while nobody checks it" with scenarios {
     expect get_page(lost).text_at("standing") == "doubtful"
   })
 }
-
-const new_home = "https://ann.test/"
 
 test "a moved page is retired, and its new address takes over its interval" with scenarios {
   with_server(() => {
@@ -240,8 +237,8 @@ test "a page that moves off the web is retired and rechecked, and its target isn
     list = keeper().get("/retired")
     expect urls_in(list) == [home] and list.text_at("pages.0.standing") == "moved"
     expect list.text_at("pages.0.moved_to") == "Gemini://capsule.example/Home"
-    expect keeper().get("/sites/ann.example").text_at("last_answer") == "2027-03-01"
-    expect keeper().get("/sites/capsule.example").status() == 404
+    expect get_site("ann.example").text_at("last_answer") == "2027-03-01"
+    expect get_site("capsule.example").status() == 404
 
     for day in 1..=60 {
       pass_days(1)
@@ -339,25 +336,17 @@ test "the parts of the retired list have each expired or moved page once, and no
 
 const post = "https://ann.example/post"
 
-fn anns_site() -> scenarios.Reply { keeper().get("/sites/ann.example") }
-
-// Returns a page's standing, failed days and strikes.
-fn record_of(url: Str) -> (Text, Int, Int) {
-  page = get_page(url)
-  (page.text_at("standing"), page.int_at("failed_days"), page.int_at("strikes"))
-}
-
 test "a page that's gone wakes its site, and makes that day's failures strikes" with scenarios {
   with_server(() => {
     (a, b, c) = ("{home}a", "{home}b", "{home}c")
     add_and_report("failed", [a, b, c])
-    expect anns_site().text_at("condition") == "asleep"
+    expect get_site("ann.example").text_at("condition") == "asleep"
 
     pass_days(1)
     _ = report("failed", [a])
     _ = report("gone", [b])
-    expect anns_site().text_at("condition") == "awake"
-    expect anns_site().text_at("last_answer") == "2027-03-02"
+    expect get_site("ann.example").text_at("condition") == "awake"
+    expect get_site("ann.example").text_at("last_answer") == "2027-03-02"
     expect record_of(a) == ("live", 2, 1) and record_of(b) == ("live", 2, 1)
     expect record_of(c) == ("live", 1, 0)
   })
@@ -373,7 +362,7 @@ test "a `gone` wakes a vanished site before the page's retry is set" with scenar
       (204, "failed", "vanished", 212),
     ] {
       report_post(outcome, [day])
-      expect anns_site().text_at("condition") == condition and due_day(post) == due
+      expect get_site("ann.example").text_at("condition") == condition and due_day(post) == due
       expect get_page(post).text_at("standing") == "doubtful"
     }
   })
@@ -386,7 +375,8 @@ test "`gone` is ignored after another report on the page that day" with scenario
     batch = `{"reports":[{"url":"https://ann.example/a","outcome":"failed"},`
       + `{"url":"https://ann.example/a","outcome":"gone"}]}`
     expect keeper().post("/reports", batch).int_at("recorded") == 2
-    expect record_of(a) == ("live", 1, 0) and anns_site().json_at("last_answer") == "null"
+    expect record_of(a) == ("live", 1, 0)
+      and get_site("ann.example").json_at("last_answer") == "null"
     expect get_page(a).json_at("gone_since") == "null"
 
     pass_days(1)
@@ -418,7 +408,7 @@ test "a moved page that's gone stays moved, and its site has answered" with scen
     expect record_of(url) == ("moved", 0, 0) and page.text_at("moved_to") == "https://bo.example/"
     expect page.json_at("gone_since") == "null"
     expect page.text_at("due") == "2027-06-29"
-      and anns_site().text_at("last_answer") == "2027-04-30"
+      and get_site("ann.example").text_at("last_answer") == "2027-04-30"
   })
 }
 
@@ -474,14 +464,6 @@ test "a page that fails after it was gone brings a witness again" with scenarios
     pass_days(2)
     expect kinds_in(ask_for_list()) == "ann/home:retry ann/post:retry"
   })
-}
-
-// These count the days from the start of the scene.
-fn go_to_day(day: Int) { pass_days(march_first + day - calendar.day_of(Clock.now())) }
-
-fn due_day(url: Str) -> Int {
-  due = time.Date.parse(get_page(url).text_at("due")) else panic("it's a date")
-  due.day_number() - march_first
 }
 
 fn report_post(outcome: Str, days: [Int]) {
@@ -571,7 +553,7 @@ test "a site has the usual limit unless it's given its own" with scenarios {
     expect keeper().get("/limits").body == `{"daily_budget":200,"site_limit":10}`
     expect set_limits(-1, 5).status() == 400 and set_limits(50, 1_001).status() == 400
     expect set_limits(50, 5).status() == 200
-    expect keeper().get("/sites/ann.example").int_at("pages_per_day") == 5
+    expect get_site("ann.example").int_at("pages_per_day") == 5
 
     path = "/sites/ann.example/limit"
     expect keeper().put(path, `{"pages_per_day":20}`).int_at("pages_per_day") == 20
@@ -736,7 +718,7 @@ test "a member who logs out needs their password to get back to their claims" wi
 
     expect anonymous().post("/login", "name=ann&password=wrong+password", :form).status() == 401
     login = anonymous().post("/login", "name=ann&password=ann+password", :form)
-    claims = scenarios.as_user("ann").with_login(login).get("/claims")
+    claims = as_user("ann").with_login(login).get("/claims")
     expect claims.int_at("claims.size") == 1 and claims.text_at("claims.0.code") == code
   })
 }
@@ -779,7 +761,7 @@ test "the crawler is sent to a site's file once, however many members claim the 
 }
 
 // Expects this scheme wherever the address of the site's file is shown. The owner has one claim.
-fn expect_file_at(scheme: Str, site: Str, owner: scenarios.TestClient) {
+fn expect_file_at(scheme: Str, site: Str, owner: TestClient) {
   url = "{scheme}://{site}/.well-known/freshness-keeper.txt"
   expect keeper().get("/proofs").text_at("proofs.0.url") == url
   claims = owner.get("/claims")
@@ -794,8 +776,7 @@ test "a site's file is at http while all its pages are, and its owner stays veri
   with_server(() => {
     urls: List<Text> = ["http://old.example/", "http://old.example/a"]
     _ = add_pages(urls)
-    ann = sign_up("ann")
-    _ = report_proof("old.example", claim_site(ann, "old.example"))
+    ann = sign_up_owner("ann", "old.example")
     expect_file_at("http", "old.example", ann)
     _ = add_pages(["https://old.example/b"])
     expect_file_at("https", "old.example", ann)
@@ -838,8 +819,7 @@ test "a site's file is at http exactly when it has pages that aren't retired, an
       if fates[i] is :deleted { _ = delete_page(url) }
     }
 
-    ann = sign_up("ann")
-    _ = report_proof("a.example", claim_site(ann, "a.example"))
+    ann = sign_up_owner("ann", "a.example")
     is_shown = fates.map(fate => fate is :live | :doubtful | :revived)
     is_http = is_shown[..2].has(true) and not is_shown[2..].has(true)
     expect_file_at(if is_http { "http" } else { "https" }, "a.example", ann)
@@ -888,8 +868,6 @@ fn files_to_read(limit: Int) -> List<(Text, Bool)> {
   }
 }
 
-const pace_path = "/claims/ann.example/pace"
-
 test "an owner slows the visits, for as long as they're verified" with scenarios {
   with_server(() => {
     _ = add_pages([home, lost])
@@ -921,8 +899,7 @@ test "an owner's pace is kept when a visit's report is lost or refused" with sce
   is_refused = each(true, false)
   with_server(() => {
     _ = add_pages([home])
-    ann = sign_up("ann")
-    _ = report_proof("ann.example", claim_site(ann, "ann.example"))
+    ann = sign_up_owner("ann", "ann.example")
     _ = ann.put(pace_path, `{"days_between_visits":30}`)
     expect urls_in(ask_for_list()) == [home]
     if is_refused {
@@ -972,7 +949,7 @@ test "an owner's pace outlasts a deletion and a restart" with scenarios {
     pass_days(1)
     _ = delete_page(home)
     expect get_page(home).status() == 404
-    expect keeper().get("/sites/ann.example").int_at("pages") == 0
+    expect get_site("ann.example").int_at("pages") == 0
 
     kill()
     start([])
@@ -1040,11 +1017,11 @@ test "the slowest owner has their way, and none can speed the visits up" with sc
     expect ann.put(pace_path, `{"pages_per_day":0}`).status() == 400
     _ = ann.put(pace_path, `{"days_between_visits":5,"pages_per_day":500}`)
     _ = bo.put(pace_path, `{"pages_per_day":2}`)
-    site = keeper().get("/sites/ann.example")
+    site = get_site("ann.example")
     expect site.int_at("pages_per_day") == 2 and site.int_at("days_between_visits") == 5
 
     _ = bo.put(pace_path, "\{}")
-    expect keeper().get("/sites/ann.example").int_at("pages_per_day") == 10
+    expect get_site("ann.example").int_at("pages_per_day") == 10
   })
 }
 
@@ -1057,35 +1034,14 @@ test "a site's file decides only its own claims, and a lapse doesn't lose an own
     _ = report_proof("ann.example.net", other_code)
     _ = report_proof("ann.example", code)
     _ = ann.put(pace_path, `{"days_between_visits":30}`)
-    expect keeper().get("/sites/ann.example.net").int_at("days_between_visits") == 1
+    expect get_site("ann.example.net").int_at("days_between_visits") == 1
 
     for (text, days) in [("", 1), (copy code, 30)] {
       _ = report_proof("ann.example", text)
-      expect keeper().get("/sites/ann.example").int_at("days_between_visits") == days
+      expect get_site("ann.example").int_at("days_between_visits") == days
       expect ann.get("/claims").json_at("claims.1.is_verified") == "true"
     }
   })
-}
-
-fn front_pages(letter: Str, count: Size) -> List<Text> {
-  List.filled_by(count, i => "https://{letter}{i}.example/")
-}
-
-fn add_and_report(outcome: Str, urls: [Text]) {
-  _ = add_pages(urls)
-  expect report(outcome, urls).int_at("recorded") == urls.size
-}
-
-// This ends on day 12, which is 2027-03-13, with pages of every kind due and the routine ones the
-// longest.
-fn fall_behind() {
-  add_and_report("unchanged", front_pages("r", 10))
-  pass_days(7)
-  add_and_report("changed", front_pages("c", 2))
-  pass_days(3)
-  add_and_report("failed", front_pages("f", 2))
-  pass_days(2)
-  _ = add_pages(front_pages("n", 3))
 }
 
 test "shares get retries, new pages and changing ones past a queue of routine visits"
@@ -1131,15 +1087,6 @@ test "asking again counts the places that each kind has had" with scenarios {
   })
 }
 
-// This ends on day 15, when z.example's probe has waited less than any of the retries.
-fn fall_behind_with_a_sleeping_site() {
-  fall_behind()
-  urls = List.filled_by(5, i => "https://z.example/{i}")
-  _ = add_pages(urls)
-  _ = report("failed", urls[..3])
-  pass_days(3)
-}
-
 test "a probe goes first among the retries" with scenarios {
   with_server(() => {
     fall_behind_with_a_sleeping_site()
@@ -1156,15 +1103,6 @@ test "whatever the shares, a sleeping site gets only its probe" with scenarios {
     urls = urls_in(ask_for_list())
     expect urls.size == 18 and urls.count(url => url.contains("z.example")) == 1
   })
-}
-
-// This ends on day 9, when /dead is due again, behind that many routine pages.
-fn lose_a_page_behind(count: Size) {
-  add_and_report("unchanged", List.filled_by(count, i => "https://big.example/{i.zero_pad(2)}"))
-  pass_days(8)
-  add_and_report("unchanged", ["https://big.example/well"])
-  add_and_report("failed", ["https://big.example/dead"])
-  pass_days(1)
 }
 
 test "a share keeps room within a site's limit too" with scenarios {
@@ -1307,7 +1245,7 @@ test "the backlog follows an owner's pace, and a retired page needs no visits" w
 }
 
 // `two_worlds` finds the other routes' arguments by itself.
-fn try_clearing_limit(outsiders: [scenarios.TestClient]) {
+fn try_clearing_limit(outsiders: [TestClient]) {
   for outsider in outsiders { _ = outsider.delete("/sites/ann.example/limit") }
 }
 

@@ -1,12 +1,11 @@
 // A crawler that asks for the list each day, and reports on it, for a year or more of a made-up
 // web.
 import ../catalog { Moved, Report, Visited }
-import ../fixtures { ask_for_list }
+import ../fixtures { ask_for_list, march_first }
 import ../limits { Budget, Limits, SiteLimit }
 import ../shares { Shares }
 import ../state { State }
 
-pub const march_first = 20_878  // of 2027, which is a Monday
 pub const bos_page = "https://bo.example/"
 
 // Returns addresses on ann.example, such as /p0 to /p4.

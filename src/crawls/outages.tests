@@ -1,6 +1,6 @@
 // A site that's down for a while loses no good page, and is soon found when it's back.
-import ./crawler { anns_pages, follow_lists, index_of, march_first, served_if }
-import ../fixtures { add_claim, add_pages, move }
+import ./crawler { anns_pages, follow_lists, index_of, served_if }
+import ../fixtures { add_claim, add_pages, march_first, move }
 import ../limits { Pace }
 
 test "a site that sleeps for five months loses no pages, costs little, and is found again" {

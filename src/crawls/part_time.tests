@@ -1,7 +1,7 @@
 // A site that's only up on some days loses no good page, even if it also has dead ones.
 import random
-import ./crawler { anns_pages, follow_lists, index_of, lopsided_shares, march_first, served_if }
-import ../fixtures { add_claim }
+import ./crawler { anns_pages, follow_lists, index_of, lopsided_shares, served_if }
+import ../fixtures { add_claim, march_first }
 import ../limits { Pace }
 
 fn is_weekend(day: Int) -> Bool { (day - march_first) % 7 >= 5 }

@@ -1,9 +1,9 @@
 // These tests crawl on a budget that can't keep up. The README's table of shares comes from
 // `crawl(1_800, 60, shares)`, which covers two years.
 import random
-import ./crawler { anns_pages, follow_lists, index_of, march_first, retired }
+import ./crawler { anns_pages, follow_lists, index_of, retired }
 import ../catalog { Report, Visited }
-import ../fixtures { add_pages, ask_for_list }
+import ../fixtures { add_pages, ask_for_list, march_first }
 import ../limits { Budget, Limits }
 import ../shares { Shares }
 import ../state { State }

@@ -1,10 +1,8 @@
 // A page that gets no report never expires, and never keeps the others from being visited.
 import random
-import ./crawler {
-  anns_pages, bos_page, follow_lists, index_of, march_first, Outcome, retired, served_if,
-}
+import ./crawler { anns_pages, bos_page, follow_lists, index_of, Outcome, retired, served_if }
 import ../catalog
-import ../fixtures { page_at }
+import ../fixtures { march_first, page_at }
 
 const private = "https://ann.example/private"
 
