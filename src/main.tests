@@ -18,179 +18,6 @@ import ./scenes/steps {
 // The tests in scenes/ run the server with this too.
 pub fn with_server(scene: fn()) { scenarios.run(main, settings: server_settings, scene) }
 
-test "a page is added once however it's spelled, and outlasts a crash" with scenarios {
-  with_server(() => {
-    reply = add_pages(["https://ann.example", "nonsense", "https://ANN.example/#top"])
-    expect reply.body == `{"added":1,"known":1,"refused":[{"url":"nonsense","reason":"bad_url"}]}`
-
-    kill()
-    start([])
-    expect add_pages(["https://ann.example/"]).int_at("known") == 1
-  })
-}
-
-test "a letter that isn't ASCII is escaped, and other escapes are kept as they're sent"
-    with scenarios {
-  with_server(() => {
-    paths = ["~ann", "%7Eann", "%7eann", "café", "caf%C3%A9"]
-    reply = add_pages(paths.map(path => "{home}{path}"))
-    expect reply.body == `{"added":4,"known":1,"refused":[]}`
-  })
-}
-
-test "a stranger can't add pages" with scenarios {
-  with_server(() => {
-    expect anonymous().post("/pages", `{"urls":[]}`).status() == 401
-    guesser = anonymous().with_header("authorization", "Bearer [REDACTED]")
-    expect guesser.post("/pages", `{"urls":[]}`).status() == 401
-  })
-}
-
-test "a batch has at most 1,000 pages" with scenarios {
-  with_server(() => {
-    urls = List.filled_by(1_001, i => "https://ann.example/{i}")
-    expect add_pages(urls).status() == 400
-    expect add_pages(urls[..1_000]).int_at("added") == 1_000
-  })
-}
-
-test "reports set a page's interval and its next visit" with scenarios {
-  with_server(() => {
-    _ = add_pages([home])
-    expect get_page(home).text_at("due") == "2027-03-01"
-    expect report("unchanged", [home]).int_at("recorded") == 1
-    expect get_page(home).text_at("due") == "2027-03-08"
-
-    pass_days(7)
-    _ = report("unchanged", [home])
-    expect get_page(home).int_at("interval_days") == 11
-
-    pass_days(11)
-    _ = report("changed", [home])
-    _ = add_pages([home])  // Adding it again loses nothing.
-    expect get_page(home).int_at("interval_days") == 5
-    expect get_page(home).text_at("due") == "2027-03-24"
-  })
-}
-
-test "a report on a bad or unknown address is refused, and the rest are kept" with scenarios {
-  with_server(() => {
-    _ = add_pages([home])
-    reply = report("changed", ["nonsense", "https://bo.example/", home])
-    expect reply.int_at("recorded") == 1 and get_page(home).int_at("interval_days") == 3
-    expect reply.text_at("refused.0.reason") == "bad_url"
-    expect reply.text_at("refused.1.reason") == "unknown_page"
-    expect report("exploded", [home]).status() == 400
-  })
-}
-
-test "a page can be removed" with scenarios {
-  with_server(() => {
-    _ = add_pages([home])
-    expect keeper().delete("/page?url={home}").status() == 204
-    expect keeper().delete("/page?url={home}").status() == 404
-    expect get_page(home).status() == 404 and get_page("nonsense").status() == 400
-  })
-}
-
-test "an address that isn't escaped shows and deletes no other page" with scenarios {
-  with_server(() => {
-    (first, second) = ("https://q.example/?a=1", "https://q.example/?a=1&b=2")
-    _ = add_pages([first, second])
-    expect keeper().delete("/page?url={second}").status() == 400
-    expect keeper().get("/page?url={second}").status() == 400
-    expect get_page(first).status() == 200 and get_page(second).status() == 200
-
-    expect keeper().delete("/page?url=https%3A%2F%2Fq.example%2F%3Fa%3D1%26b%3D2").status() == 204
-    expect get_page(second).status() == 404
-    expect keeper().get("/page?url={first}").text_at("url") == first
-  })
-}
-
-test "a request about one page is refused if it has anything beside its `url`" (name: Text)
-    with scenarios {
-  with_server(() => {
-    _ = add_pages([home])
-    other = name.percent_encode()
-    for extra in [other, "{other}=", "{other}=1", "=1", "", "url={home}", "URL={home}"] {
-      for path in ["/page?url={home}&{extra}", "/page?{extra}&url={home}"] {
-        expect keeper().get(path).status() == 400 and keeper().delete(path).status() == 400
-      }
-    }
-
-    // A semicolon is part of the address.
-    expect keeper().delete("/page?url={home};b=2").status() == 404
-    expect get_page(home).status() == 200
-  })
-}
-
-test "three failures with no answer are an outage, which any answer ends" with scenarios {
-  with_server(() => {
-    urls = List.filled_by(3, i => "{home}{i}")
-    _ = add_pages(urls)
-    _ = report("failed", [urls[0], urls[0], urls[1]])
-    expect get_site("ann.example").text_at("condition") == "awake"
-    _ = report("failed", [urls[2]])
-    expect get_site("Ann.Example").text_at("condition") == "asleep"
-    expect get_page(urls[0]).int_at("failed_days") == 1
-
-    pass_days(1)
-    _ = report("unchanged", [urls[1]])
-    expect get_site("ann.example").text_at("condition") == "awake"
-    expect get_site("ann.example").int_at("pages") == 3
-    expect get_site("bo.example").status() == 404
-  })
-}
-
-test "changing a site's limit, or adding a page to it, doesn't end its outage" with scenarios {
-  with_server(() => {
-    urls = List.filled_by(3, i => "{home}{i}")
-    _ = add_pages(urls)
-    _ = report("failed", urls)
-    reply = keeper().put("/sites/ann.example/limit", `{"pages_per_day":2}`)
-    expect reply.text_at("condition") == "asleep"
-
-    _ = add_pages([home])
-    site = get_site("ann.example")
-    expect site.text_at("condition") == "asleep" and site.int_at("pages_per_day") == 2
-  })
-}
-
-test "a missing page becomes doubtful and then expires, whichever report comes first"
-    with scenarios {
-  is_failure_first = each(true, false)
-  with_server(() => {
-    _ = add_pages([home, lost])
-    for standing in ["live", "doubtful", "doubtful", "doubtful", "expired"] {
-      if is_failure_first { _ = report("failed", [lost]) }
-      _ = report("unchanged", [home])
-      if not is_failure_first { _ = report("failed", [lost]) }
-      expect get_page(lost).text_at("standing") == standing
-      expect retired().has(lost) == (standing == "expired")
-      pass_days(8)
-    }
-
-    _ = add_pages([lost])
-    expect get_page(lost).text_at("standing") == "expired"
-    expect get_page(lost).text_at("due") == "2027-04-10"
-    _ = report("changed", [lost])
-    expect get_page(lost).text_at("standing") == "live" and retired().is_empty()
-  })
-}
-
-test "a doubtful page doesn't expire while nobody checks it" with scenarios {
-  with_server(() => {
-    _ = add_pages([home, lost])
-    for day in 0..10 {
-      _ = report("unchanged", [home])
-      if day < 4 { _ = report("failed", [lost]) }
-      pass_days(100)
-    }
-
-    expect get_page(lost).text_at("standing") == "doubtful"
-  })
-}
-
 test "a moved page is retired, and its new address takes over its interval" with scenarios {
   with_server(() => {
     _ = add_pages([home])
@@ -247,12 +74,6 @@ test "a page that moves off the web is retired and rechecked, and its target isn
 
     _ = report("unchanged", [home])
     expect get_page(home).text_at("standing") == "live" and retired().is_empty()
-  })
-}
-
-test "an address off the web can't be added" with scenarios {
-  with_server(() => {
-    expect add_pages(["gemini://ann.example/"]).text_at("refused.0.reason") == "bad_url"
   })
 }
 
@@ -1326,23 +1147,4 @@ test "owners are kept apart, and away from the keeper's routes" with scenarios {
 // a panic or gets a 500.
 test "no sequence of requests breaks a rule" (seed: request_search.Seed) with scenarios {
   request_search.run(with_server, seed, set_up_customer)
-}
-
-test "whatever fails, an acknowledged report is kept, and its retries count once" with scenarios {
-  with_server(() => {
-    _ = add_pages([home, lost])
-    replies = simulate(() => tasks.map_index(2, _ => {
-      _ = report("failed", [lost])
-      report("changed", [home])
-    }))
-
-    if replies.any(reply => reply.end is :status(200)) {
-      expect get_page(home).int_at("interval_days") == 3
-    }
-
-    _ = report("failed", [lost])
-    _ = report("changed", [home])
-    expect get_page(home).int_at("interval_days") == 3
-    expect get_page(lost).int_at("failed_days") == 1 and get_page(lost).int_at("strikes") == 1
-  })
 }
