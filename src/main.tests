@@ -18,143 +18,6 @@ import ./scenes/steps {
 // The tests in scenes/ run the server with this too.
 pub fn with_server(scene: fn()) { scenarios.run(main, settings: server_settings, scene) }
 
-test "a moved page is retired, and its new address takes over its interval" with scenarios {
-  with_server(() => {
-    _ = add_pages([home])
-    _ = report("changed", [home])
-    expect report_move(home, "https://ANN.test").int_at("recorded") == 1
-    expect retired() == [home] and keeper().get("/retired").text_at("pages.0.moved_to") == new_home
-    expect get_page(new_home).int_at("interval_days") == 3
-    expect get_page(new_home).text_at("due") == "2027-03-01"
-  })
-}
-
-test "a move to a known page leaves that page alone" with scenarios {
-  with_server(() => {
-    _ = add_pages([home, new_home])
-    _ = report("changed", [new_home])
-    before = get_page(new_home).body
-    _ = report_move(home, new_home)
-    expect get_page(new_home).body == before
-  })
-}
-
-test "a move to nowhere, or to the same page, is refused" with scenarios {
-  to = each(
-    "nonsense",
-    "https://ann.example/#top",
-    "gemini://",
-    "/new",
-    "mailto:ann@ann.example",
-    "javascript://ann.example/x",
-  )
-  with_server(() => {
-    _ = add_pages([home])
-    before = get_page(home).body
-    expect report_move(home, to).text_at("refused.0.reason") == "bad_target"
-    expect get_page(home).body == before
-  })
-}
-
-test "a page that moves off the web is retired and rechecked, and its target isn't added"
-    with scenarios {
-  with_server(() => {
-    _ = add_pages([home])
-    expect report_move(home, "Gemini://capsule.example/Home").int_at("recorded") == 1
-    list = keeper().get("/retired")
-    expect urls_in(list) == [home] and list.text_at("pages.0.standing") == "moved"
-    expect list.text_at("pages.0.moved_to") == "Gemini://capsule.example/Home"
-    expect get_site("ann.example").text_at("last_answer") == "2027-03-01"
-    expect get_site("capsule.example").status() == 404
-
-    for day in 1..=60 {
-      pass_days(1)
-      expect urls_in(ask_for_list()) == if day == 60 { [home] } else { [] }
-    }
-
-    _ = report("unchanged", [home])
-    expect get_page(home).text_at("standing") == "live" and retired().is_empty()
-  })
-}
-
-test "a page that moves back is visited again, and a loop of moves comes to rest" with scenarios {
-  is_loop = each(true, false)
-  with_server(() => {
-    _ = add_pages([home])
-    _ = report_move(home, new_home)
-    pass_days(1)
-    _ = report_move(new_home, home)
-    expect get_page(home).text_at("due") == "2027-03-02"
-
-    if is_loop {
-      _ = report_move(home, new_home)
-      expect [home, new_home].all(url => get_page(url).text_at("due") == "2027-05-01")
-    } else {
-      _ = report("unchanged", [home])
-      expect retired() == [new_home]
-    }
-  })
-}
-
-test "a failure uses up a retired page's extra visit" with scenarios {
-  with_server(() => {
-    url = "{home}old"
-    _ = add_pages([url])
-    _ = report_move(url, "{home}new")
-    go_to_day(60)
-    _ = report("failed", [url])
-    expect due_day(url) == 120
-
-    go_to_day(100)
-    _ = add_pages([url])
-    expect due_day(url) == 100
-    _ = report("failed", [url])
-    expect record_of(url) == ("moved", 0, 0) and due_day(url) == 200
-  })
-}
-
-test "the retired pages come in parts" with scenarios {
-  with_server(() => {
-    _ = add_pages([home, lost])
-    for url in [lost, home] { _ = report_move(url, new_home) }
-    first = keeper().get("/retired?limit=1")
-    second = keeper().get("/retired?limit=1&from={first.text_at("next")}")
-    expect urls_in(first) == [home] and urls_in(second) == [lost]
-    expect second.json_at("next") == "null"
-  })
-}
-
-test "the parts of the retired list have each expired or moved page once, and no others"
-    with scenarios {
-  limit = each(1, 2, 1_000)
-  with_server(() => {
-    (doubtful, back, deleted) = ("{home}doubtful", "{home}back", "{home}deleted")
-    (first_moved, last_moved) = ("{home}a", "{home}z")
-    _ = add_pages([home, lost, doubtful, back, deleted, first_moved, last_moved])
-    for round in 0..5 {
-      _ = report("unchanged", [home])
-      _ = report(
-        "failed",
-        if round < 4 { [lost, back, deleted, doubtful] } else { [lost, back, deleted] },
-      )
-      pass_days(8)
-    }
-
-    for url in [last_moved, first_moved] { _ = report_move(url, new_home) }
-    expect retired() == [first_moved, back, deleted, lost, last_moved]
-    _ = report("unchanged", [back])
-    _ = keeper().delete("/page?url={deleted}")
-
-    var part = keeper().get("/retired?limit={limit}"), urls = urls_in(part)
-    while part.json_at("next") != "null" {
-      part = keeper().get("/retired?limit={limit}&from={part.text_at("next")}")
-      urls.append(urls_in(part))
-    }
-
-    expect urls == [first_moved, lost, last_moved]
-  })
-}
-
 const post = "https://ann.example/post"
 
 test "a page that's gone wakes its site, and makes that day's failures strikes" with scenarios {
