@@ -1,7 +1,7 @@
 #!/usr/bin/env python3
 """Runs the built server on a large index, with the largest requests, and kills it midway."""
 import collections, os
-from serving import BATCH, BUDGET, call, send_batches, slowest, start
+from serving import BATCH, BUDGET, Server, call, send_batches
 
 PAGES = int(os.environ.get("PAGES", 100_000))
 LONGEST_URL = 2_000
@@ -15,12 +15,11 @@ def count_retired():
     return count
 
 
-def crawl(site_count):
+def check_longest_list_outlasts_a_crash(site_count):
     """Adds the pages, of which a whole day's are as long as can be, and does one day's work."""
     urls = [f"https://site{i % site_count}.example/posts/{i}/" for i in range(PAGES - BATCH)]
     urls[:BUDGET] = [url.ljust(LONGEST_URL, "a") for url in urls[:BUDGET]]
-    server = start(f"data{site_count}")
-    try:
+    with Server(f"{site_count} sites") as server:
         call("PUT", "/limits", {"daily_budget": BUDGET, "site_limit": 1_000})
         send_batches("/pages", "urls", urls)
         today = call("POST", "/today")
@@ -37,27 +36,20 @@ def crawl(site_count):
             for i, url in enumerate(moved)
         ])
 
-        server.kill()
-        server.wait()
-        server = start(f"data{site_count}")
+        server.crash_and_restart()
         assert count_retired() == BATCH
         again = call("POST", "/today")
         if again["date"] == today["date"]:  # The real clock may pass midnight.
             assert [page["url"] for page in again["pages"]] == left
 
-        server.terminate()
-        assert server.wait(30) == 0
-    finally:
-        server.kill()
-        server.wait()
+        server.stop()
 
 
-def tidy():
+def check_deleted_pages_keep_their_pace():
     """Deletes and adds the longest pages of a large http site, and moves them off the web."""
     urls = [f"http://old.example/{i}/" for i in range(PAGES)]
     longest = urls[:BATCH] = [url.ljust(LONGEST_URL, "a") for url in urls[:BATCH]]
-    server = start("tidy")
-    try:
+    with Server("one http site") as server:
         call("PUT", "/limits", {"daily_budget": BUDGET, "site_limit": 1_000})
         send_batches("/pages", "urls", urls)
         session = call("POST", "/join", {"name": "ann", "password": "a long password"})["token"]
@@ -70,9 +62,7 @@ def tidy():
         for url in longest:
             call("DELETE", f"/page?url={url}")
 
-        server.kill()
-        server.wait()
-        server = start("tidy")
+        server.crash_and_restart()
         assert call("POST", "/pages", {"urls": longest})["added"] == BATCH
         assert call("GET", f"/page?url={longest[-1]}")["due"] == due
         listed = {page["url"] for page in call("POST", "/today")["pages"]}
@@ -83,17 +73,13 @@ def tidy():
         assert count_retired() == BATCH
         assert call("GET", "/proofs")["proofs"][0]["url"] == owned["publish_at"]
         assert call("GET", "/claims", token=session)["claims"][0]["publish_at"] == owned["publish_at"]
-    finally:
-        server.kill()
-        server.wait()
 
 
-def share():
+def check_shares_and_backlog_count_every_site():
     """Runs every step of the longest list, with every page waiting, and each on a site of its own."""
     urls = [f"https://site{i:07}.example/" for i in range(PAGES)]
     urls[:BUDGET] = [url.ljust(LONGEST_URL, "a") for url in urls[:BUDGET]]
-    server = start("share")
-    try:
+    with Server("with shares"):
         call("PUT", "/limits", {"daily_budget": BUDGET, "site_limit": 1_000})
         call("PUT", "/shares", {"retry": 30, "new": 30, "changing": 30})
         send_batches("/pages", "urls", urls)
@@ -106,48 +92,29 @@ def share():
         backlog = call("GET", "/backlog")
         if backlog["date"] == today["date"]:
             assert backlog["new"]["waiting"] == PAGES - BUDGET
-    finally:
-        server.kill()
-        server.wait()
 
 
-def bury():
+def check_gone_pages_wake_their_site():
     """Wakes a site from a whole day's failures, with a full batch of the longest pages that are gone."""
     urls = [f"https://old.example/{i}/".ljust(LONGEST_URL, "a") for i in range(BUDGET)]
     gone, failed = urls[:BATCH], urls[BATCH:]
-    server = start("bury")
-    try:
+    with Server("pages that are gone") as server:
         send_batches("/pages", "urls", urls)
         today = call("GET", "/backlog")["date"]
         send_batches("/reports", "reports", [{"url": url, "outcome": "failed"} for url in failed])
         assert call("GET", "/sites/old.example")["condition"] == "asleep"
         send_batches("/reports", "reports", [{"url": url, "outcome": "gone"} for url in gone])
 
-        server.kill()
-        server.wait()
-        server = start("bury")
+        server.crash_and_restart()
         site = call("GET", "/sites/old.example")
         pages = [call("GET", f"/page?url={url}") for url in (gone[-1], failed[-1])]
         assert site["condition"] == "awake"
         if site["last_answer"] == today:
             assert [(page["strikes"], page["gone_since"]) for page in pages] == [(1, today), (1, None)]
-    finally:
-        server.kill()
-        server.wait()
 
 
 for site_count in (10, 100, PAGES):
-    crawl(site_count)
-    print(f"{site_count} sites:", {route: round(took, 2) for route, took in slowest.items()})
-    slowest.clear()
-
-tidy()
-print("one http site:", {route: round(took, 2) for route, took in slowest.items()})
-slowest.clear()
-
-share()
-print("with shares:", {route: round(took, 2) for route, took in slowest.items()})
-slowest.clear()
-
-bury()
-print("pages that are gone:", {route: round(took, 2) for route, took in slowest.items()})
+    check_longest_list_outlasts_a_crash(site_count)
+check_deleted_pages_keep_their_pace()
+check_shares_and_backlog_count_every_site()
+check_gone_pages_wake_their_site()

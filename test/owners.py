@@ -1,23 +1,21 @@
 #!/usr/bin/env python3
 """Runs the built server with as many owners as a site can have."""
-from serving import BUDGET, call, send_batches, slowest, start
+from serving import BUDGET, Server, call, send_batches
 
 OWNERS = 1_450  # about as many codes as one file has room for
 
 
-def crowd():
+def check_slowest_of_many_owners_sets_the_pace():
     """Calls each route that reads a pace, when every site has as many verified owners as it can."""
     sites = [f"site{i}.example" for i in range(10)]
-    server = start("crowd")
-    try:
+    with Server(f"{OWNERS} owners") as server:
         call("PUT", "/limits", {"daily_budget": BUDGET, "site_limit": 1_000})
         send_batches("/pages", "urls", [f"https://{site}/{i}" for site in sites for i in range(1_000)])
         sessions = []
         for i in range(OWNERS):
             if i % 500 == 499:  # This stands for waiting out the hourly limit on sign-ups.
-                server.terminate()
-                server.wait()
-                server = start("crowd")
+                server.stop()
+                server.start()
             sessions.append(call("POST", "/join", {"name": f"m{i}", "password": "a long password"})["token"])
 
         for site in sites:
@@ -33,10 +31,6 @@ def crowd():
         assert (view["pages_per_day"], view["days_between_visits"]) == (900, 30)
         assert call("GET", f"/page?url=https://{sites[0]}/0")["standing"] == "live"
         assert len(call("POST", "/today")["pages"]) == BUDGET - 100
-    finally:
-        server.kill()
-        server.wait()
 
 
-crowd()
-print(f"{OWNERS} owners:", {route: round(took, 2) for route, took in slowest.items()})
+check_slowest_of_many_owners_sets_the_pace()

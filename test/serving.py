@@ -6,11 +6,38 @@ BUDGET, BATCH = 10_000, 1_000
 slowest = collections.defaultdict(float)
 
 
-def start(data):
-    settings = {**os.environ, "KEEPER_TOKENS": f"keeper:{TOKEN}", "DATA": data}
-    server = subprocess.Popen([os.environ["PROGRAM"]], env=settings, stdout=subprocess.PIPE)
-    assert server.stdout.readline(), "the server didn't start"
-    return server
+class Server:
+    """Runs the server on new data during a `with` block, and then prints each route's slowest call."""
+
+    def __init__(self, title):
+        self.title = title
+
+    def __enter__(self):
+        self.start()
+        return self
+
+    def __exit__(self, *_):
+        self.kill()
+        print(f"{self.title}:", {route: round(took, 2) for route, took in slowest.items()})
+        slowest.clear()
+
+    def start(self):
+        data = self.title.replace(" ", "-")
+        settings = {**os.environ, "KEEPER_TOKENS": f"keeper:{TOKEN}", "DATA": data}
+        self.process = subprocess.Popen([os.environ["PROGRAM"]], env=settings, stdout=subprocess.PIPE)
+        assert self.process.stdout.readline(), "the server didn't start"
+
+    def stop(self):
+        self.process.terminate()
+        assert self.process.wait(30) == 0
+
+    def kill(self):
+        self.process.kill()
+        self.process.wait()
+
+    def crash_and_restart(self):
+        self.kill()
+        self.start()
 
 
 def call(method, path, body=None, token=TOKEN):
