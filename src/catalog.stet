@@ -169,15 +169,15 @@ pub fn record(edit state: State, report: Report, today: Day) {
       site.record_answer(today)
       page.record_moved(today, target)
     }
-
-    // Only a page's first report of the day can be a failure. A later `gone` is no answer either.
-    :failed(_) | :gone(_) if not page.is_first_visit_on(today) => return
     :failed(_) => {
       // A retired page is expected to fail, so that says nothing about its site.
-      if not page.is_retired() { site.record_failure(today) }
+      if page.is_first_visit_on(today) and not page.is_retired() { site.record_failure(today) }
       page.record_failure(today, site)
     }
     :gone(_) => {
+      // Where a failure would be ignored, this is no answer either.
+      if not page.is_first_visit_on(today) { return }
+
       if is_down_with_its_site(page, site) { site.record_recovery(today) }
       site.record_answer(today)
       page.record_failure(today, site, is_gone: true)
