@@ -222,9 +222,8 @@ fn due_pages(
   proposals
 }
 
-// Returns the proposals for the first `count` pages in a site's queue that have one. The queue is
-// in order of due date, before any owner's pace, but a page that gives up days is set back that
-// far.
+// Returns the first `count` proposals that the pages in a site's queue give. The queue is in order
+// of due date, before any owner's pace, but a page that gives up days is set back by them.
 fn front_of_queue(
   state: State,
   name: Str,
@@ -233,23 +232,26 @@ fn front_of_queue(
   proposal_for: fn(take Address, Page) -> Proposal?,
 ) -> List<Proposal> {
   // The index has each of these groups in the right order, so only its first `count` can be needed.
-  var set_back = List<(Int, Proposal)>(), others = List<(Int, Proposal)>()
+  var set_back = List<(Int, Proposal)>(), queue = List<(Int, Proposal)>()
   for row in state.pages.all_by(it => it.due).under(name).through((name, today)) {
     page = row.value()
     given_up = page.days_given_up(today)
-    edit group = if given_up > 0 { set_back } else { others }
+    edit group = if given_up > 0 { set_back } else { queue }
     if group.size < count and proposal_for(row.key(), page) is some(proposal) {
       group.push((page.due_at(Pace {}) + given_up, proposal))
     }
 
     // A later page may pass one that's set back, but it can't pass these.
-    if others.size >= count { break }
+    if queue.size >= count { break }
   }
 
-  // In a tie, the page that's set back was due first, and stays first.
-  var queue = set_back + others
-  queue.sort_by(((day, _)) => day)
-  queue.truncate(count)
+  if not set_back.is_empty() {
+    // In a tie, the page that's set back was due first, and stays first.
+    queue = set_back + queue
+    queue.sort_by(((day, _)) => day)
+    queue.truncate(count)
+  }
+
   var proposals = List<Proposal>()
   for (_, proposal) in take queue { proposals.push(proposal) }
   proposals
